@@ -1,0 +1,25 @@
+# Notes
+
+## Open questions about the spec
+- **What keeps an "old neighbor"?** Two original planks are joined if they touch now, side by side
+  or one above the other, and touched on the original ship. Which side they touch on doesn't
+  matter, so a section that's rebuilt mirrored or turned counts as well as one that's moved.
+- **What if a judge's test is level?** That judge abstains, since any tie-break would be a second
+  test. So a contest can be drawn.
+- **Why would the repair dock give up a plank?** The spec doesn't say, and a dock that kept them all
+  would always win. So planks rot, and it has to replace a set number of them.
+
+## Rules that must always hold
+1. Every plank is in exactly one place, and no berth holds two.
+2. A plank stays the plank that it was. It never vanishes, changes its paint or turns from new to
+   original.
+3. Each judge goes by their own published test, and by nothing else.
+4. A section that keeps its old neighbors counts wherever in the dock it's rebuilt.
+5. The rival plays by my rules. It can't touch my hull or my rack, or see what's coming.
+6. A move that's refused costs me nothing.
+7. There's always a move to make, and after the last turn each judge explains their choice.
+
+## Other rules that a user would notice
+- An original plank with no old neighbor is a section of one. A new plank is never part of a
+  section, and doesn't bridge a gap in one.
+- Nobody can pass, and a plank in a hull can't be moved to another berth except by way of the heap.
