@@ -1,0 +1,43 @@
+// realship
+//
+// Runs the contest on the terminal until the player quits.
+import cli
+import io
+import random
+import screen_io { ScreenIo }
+import terminal
+import extra/term_ui as ui
+import ./ship { Pattern }
+import ./view
+
+// Plays Which Is the Real Ship, a plank-swapping contest between two shipyards.
+data Options is cli.Cli {}
+
+// How long the program has to finish after a signal such as SIGTERM.
+const time_to_stop = 5s
+
+// Takes over the terminal, runs the view until it ends, and then puts the terminal back.
+fn run_on_screen(edit pattern: Pattern) -> ui.Ending {
+  (ending, received) = terminal.full_screen(time_to_stop, screen => with ScreenIo = screen.io() {
+    ui.run(edit pattern, (edit draft, edit provider) => with ui.View = edit provider {
+      view.show(draft)
+    })
+  })
+
+  // If a signal stopped the program, it exits by that signal once main has returned.
+  if received is some(signal) { Signals.exit_with_signal(signal) }
+  ending
+}
+
+fn main() -> u8 {
+  _ = cli.read<Options>("realship") catch e { return cli.report(e) }
+  var rng = random.new(Random.below(Int.max_value())), pattern = ship.random_pattern(edit rng)
+  ending = run_on_screen(edit pattern) catch e {
+    return io.report(1, "realship: can't use the terminal: {e}")
+  }
+
+  match ending {
+    :quit => 0
+    :interrupted => 130  // as a shell reports Ctrl-C
+  }
+}

@@ -1,0 +1,59 @@
+// Planks, and the hull that they're set in.
+import arrays
+import random { Rng }
+
+pub const columns = 5
+pub const rows = 3
+pub const berth_count = columns * rows
+
+// A position in a hull that holds one plank, counted along each row from the top left.
+pub type Berth = Int where 0 <= it < berth_count
+
+pub fn column_of(berth: Berth) -> Int { berth % columns }
+
+pub fn row_of(berth: Berth) -> Int { berth / columns }
+
+pub fn berth_at(column: Int, row: Int) -> Berth? {
+  if 0 <= column < columns and 0 <= row < rows { row * columns + column } else { none }
+}
+
+pub type Paint = red | gold | green | blue | white
+
+// The paint that each berth had on the original ship.
+pub type Pattern = [Paint; berth_count]
+
+// Each paint is used equally often.
+pub fn random_pattern(edit rng: Rng) -> Pattern {
+  var pattern: Pattern = arrays.filled_by(berth => Paint.all[berth % Paint.all.size])
+  rng.shuffle(edit pattern)
+  pattern
+}
+
+// An original plank's id is the berth that it began in. New planks are numbered on from there.
+pub data Plank { id: Size, paint: Paint }
+
+pub fn Plank.is_original(self) -> Bool { @id < berth_count }
+
+// Original planks have letters, and new ones have numbers.
+pub fn Plank.name(self) -> Text {
+  if @is_original() { "{Char(u8('A' + @id))}" } else { "{@id - berth_count + 1}" }
+}
+
+pub type Hull = [Plank?; berth_count]
+
+pub const empty_hull: Hull = [none; berth_count]
+
+pub fn original_hull(pattern: Pattern) -> Hull {
+  arrays.filled_by(berth => some(Plank { id: berth, paint: pattern[berth] }))
+}
+
+test "original planks have letters, and new ones have numbers" {
+  names = [0, 14, 15, 26].map(id => Plank { id, paint: :red }.name())
+  expect names.join(" ") == "A O 1 12"
+}
+
+test "a pattern has three planks of each paint" (seed: u32) {
+  var rng = random.new(seed)
+  pattern = random_pattern(edit rng)
+  expect Paint.all.all(paint => pattern.count(used => used == paint) == 3)
+}
