@@ -17,6 +17,13 @@ pub fn berth_at(column: Int, row: Int) -> Berth? {
   if 0 <= column < columns and 0 <= row < rows { row * columns + column } else { none }
 }
 
+// Berths touch along a side, and not at a corner.
+pub fn touches(a: Berth, b: Berth) -> Bool {
+  claim result == ((a - b).abs() == columns or ((a - b).abs() == 1 and max(a, b) % columns != 0))
+
+  (column_of(a) - column_of(b)).abs() + (row_of(a) - row_of(b)).abs() == 1
+}
+
 pub type Paint = red | gold | green | blue | white
 
 // The paint that each berth had on the original ship.
@@ -33,6 +40,10 @@ pub fn random_pattern(edit rng: Rng) -> Pattern {
 pub data Plank { id: Size, paint: Paint }
 
 pub fn Plank.is_original(self) -> Bool { @id < berth_count }
+
+pub fn were_neighbors(a: Plank, b: Plank) -> Bool {
+  a.is_original() and b.is_original() and touches(a.id, b.id)
+}
 
 // Original planks have letters, and new ones have numbers.
 pub fn Plank.name(self) -> Text {

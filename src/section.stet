@@ -1,0 +1,121 @@
+// Finds the largest section of a hull whose planks still have their old neighbors.
+import ./ship { Berth, Hull, berth_count }
+
+// Whether two berths hold planks that touch now, and touched on the original ship.
+pub fn is_joint(hull: Hull, a: Berth, b: Berth) -> Bool {
+  ship.touches(a, b)
+    and hull[a] is some(first)
+    and hull[b] is some(second)
+    and ship.were_neighbors(first, second)
+}
+
+fn holds_original(hull: Hull, berth: Berth) -> Bool {
+  hull[berth] is some(plank) and plank.is_original()
+}
+
+// A section is original planks that hang together: they can be listed so that each one after the
+// first is joined to an earlier one.
+pub spec fn is_section(hull: Hull, berths: [Berth]) -> Bool {
+  berths.all_distinct(berth => berth)
+    and every berth in berths { holds_original(hull, berth) }
+    and every later in 1..berths.size {
+      any earlier in 0..later { is_joint(hull, berths[earlier], berths[later]) }
+    }
+}
+
+// No joint leads from these berths to any other.
+spec fn is_whole(hull: Hull, berths: [Berth]) -> Bool {
+  every inside in berths {
+    every other in 0..berth_count {
+      if is_joint(hull, inside, other) { berths.has(other) }
+    }
+  }
+}
+
+// Returns everything that's joined to one original plank, directly or through others.
+fn section_around(hull: Hull, start: Berth) -> List<Berth> {
+  require holds_original(hull, start)
+  claim is_section(hull, result) and is_whole(hull, result) and result.has(start)
+
+  var found: List<Berth> = [start], done = 0
+  while done < found.size {
+    for other in 0..berth_count {
+      if is_joint(hull, found[done], other) and not found.has(other) { found.push(other) }
+    }
+
+    done += 1
+  }
+
+  found
+}
+
+// A section that begins inside a whole one never leaves it.
+proof fn stays_inside(hull: Hull, berths: [Berth], whole: [Berth], count: Int) {
+  require is_section(hull, berths), is_whole(hull, whole)
+  require 1 <= count <= berths.size, whole.has(berths[0])
+  claim every i in 0..count { whole.has(berths[i]) }
+
+  if count > 1 { stays_inside(hull, berths, whole, count - 1) }
+}
+
+proof fn is_no_larger(hull: Hull, berths: [Berth], whole: [Berth]) {
+  require is_whole(hull, whole)
+  claim if is_section(hull, berths) and berths.size > 0 and whole.has(berths[0]) {
+    berths.size <= whole.size
+  }
+
+  if is_section(hull, berths) and berths.size > 0 and whole.has(berths[0]) {
+    stays_inside(hull, berths, whole, berths.size)
+    pigeonhole(berths, berth => berth, whole)
+  }
+}
+
+// Of two sections of one size, this returns the one that begins nearer the top left.
+pub fn largest(hull: Hull) -> List<Berth> {
+  claim is_section(hull, result)
+  claim every other: List<Berth> {
+    if is_section(hull, other) { other.size <= result.size }
+  }
+
+  var best = List<Berth>()
+  for start in 0..berth_count {
+    invariant every other: List<Berth> {
+      if is_section(hull, other) and other.size > 0 and other[0] < start { other.size <= best.size }
+    }
+
+    if holds_original(hull, start) {
+      found = section_around(hull, start)
+      prove every other: List<Berth> {
+        if is_section(hull, other) and other.size > 0 and other[0] == start {
+          other.size <= found.size
+        }
+      } by {
+        is_no_larger(hull, other, found)
+      }
+
+      if found.size > best.size { best = found }
+    }
+  }
+
+  best
+}
+
+// **Anywhere in the dock.** A section that's rebuilt some columns across and some rows down counts
+// in full, whatever is in the other berths.
+pub proof fn counts_wherever_rebuilt(
+  first: Hull,
+  berths: List<Berth>,
+  second: Hull,
+  moved: List<Berth>,
+  across: Int,
+  down: Int,
+) {
+  require is_section(first, berths), moved.size == berths.size
+  require every i in 0..berths.size {
+    ship.column_of(moved[i]) == ship.column_of(berths[i]) + across
+      and ship.row_of(moved[i]) == ship.row_of(berths[i]) + down
+      and second[moved[i]] == first[berths[i]]
+  }
+
+  claim largest(second).size >= berths.size
+}
