@@ -58,6 +58,13 @@ pub fn original_hull(pattern: Pattern) -> Hull {
   arrays.filled_by(berth => some(Plank { id: berth, paint: pattern[berth] }))
 }
 
+// The old ship is repaired in one dock, and its discarded planks are rebuilt in the other.
+pub type Dock = repair | rebuild
+
+pub fn Dock.other(self) -> Dock {
+  if self is :repair { :rebuild } else { :repair }
+}
+
 test "original planks have letters, and new ones have numbers" {
   names = [0, 14, 15, 26].map(id => Plank { id, paint: :red }.name())
   expect names.join(" ") == "A O 1 12"
