@@ -1,0 +1,209 @@
+// The state of one contest, and the moves that change it. Chance comes from a generator that the
+// caller keeps, so a Game holds nothing that a player can't see.
+import random { Rng }
+import ./judges { Exhibit }
+import ./ship { Berth, Dock, Hull, Paint, Pattern, Plank, berth_count }
+
+// Each dock has one turn in a round, and the repair dock goes first.
+pub const rounds = 14
+
+// How many new planks the mill has ready.
+pub const mill_stock = 2
+
+pub type Place = mill | heap | rack(Dock) | hull(Dock, Berth)
+
+// A plank's id is its position in `paints` and `places`, so it has exactly one of each.
+pub type Game {
+  pub readonly pattern: Pattern,
+  pub readonly turns_taken: Size = 0,
+  paints: List<Paint>,
+  places: List<Place>,
+}
+  claim @paints.size == @places.size and @turns_taken <= 2 * rounds
+  // **One plank to a berth.**
+  claim every a in 0..@places.size {
+    every b in 0..@places.size {
+      a == b or @places[a] is not :hull(_, _) or @places[a] != @places[b]
+    }
+  }
+
+// `lay` takes the id of a plank at the mill or on the mover's rack.
+pub type Move = salvage | lay(Size, Berth)
+
+// What a move did. A plank that's fitted from a rack may oust another.
+pub type Deed =
+  | replaced(laid: Plank, ousted: Plank)
+  | fitted(laid: Plank, ousted: Plank?)
+  | salvaged(List<Plank>)
+
+pub table Refusal | message: Str {
+  game_over       | "The contest is over."
+  empty_heap      | "There's nothing on the heap to salvage."
+  out_of_reach    | "That plank isn't at the mill or on your rack."
+}
+
+pub fn Game.new(edit rng: Rng) -> Game {
+  pattern = ship.random_pattern(edit rng)
+  var game = Game {
+    pattern,
+    paints: List.filled_by(berth_count, berth => pattern[berth]),
+    places: List.filled_by(berth_count, berth => Place.hull(:repair, berth)),
+  }
+
+  for _ in 0..mill_stock { game.saw_plank(edit rng) }
+  game
+}
+
+fn Game.saw_plank(edit self, edit rng: Rng) {
+  @paints.push(Paint.all[rng.below(Paint.all.size)])
+  @places.push(:mill)
+}
+
+pub fn Game.is_over(self) -> Bool { @turns_taken == 2 * rounds }
+
+pub fn Game.mover(self) -> Dock {
+  if @turns_taken % 2 == 0 { :repair } else { :rebuild }
+}
+
+fn Game.plank(self, id: Size) -> Plank { Plank { id, paint: @paints[id] } }
+
+// Original planks come first.
+pub fn Game.planks_at(self, place: Place) -> List<Plank> {
+  claim every plank in result {
+    plank.id < @places.size and @places[plank.id] == place and plank.paint == @paints[plank.id]
+  }
+
+  claim every id in 0..@places.size {
+    if @places[id] == place { result.has(@plank(id)) }
+  }
+
+  var planks = List<Plank>()
+  for id, found in @places {
+    if found == place { planks.push(@plank(id)) }
+  }
+
+  planks
+}
+
+pub fn Game.hull(self, dock: Dock) -> Hull {
+  claim every berth in 0..berth_count {
+    if result[berth] is some(plank) {
+      plank.id < @places.size
+        and @places[plank.id] == :hull(dock, berth)
+        and plank.paint == @paints[plank.id]
+    }
+  }
+
+  claim every id in 0..@places.size {
+    if @places[id] is :hull(owner, berth) and owner == dock { result[berth] == @plank(id) }
+  }
+
+  var hull = ship.empty_hull
+  for id, place in @places {
+    if place is :hull(owner, berth) and owner == dock { hull[berth] = @plank(id) }
+  }
+
+  hull
+}
+
+pub fn Game.exhibit(self) -> Exhibit {
+  claim result.pattern == @pattern and every dock: Dock { result.hull(dock) == @hull(dock) }
+
+  Exhibit { pattern: @pattern, repaired: @hull(:repair), rebuilt: @hull(:rebuild) }
+}
+
+// Returns why the mover can't make this move, or none if they can.
+pub fn Game.refusal(self, move: Move) -> Refusal? {
+  if @is_over() { return :game_over }
+  match move {
+    :salvage => if @places.has(:heap) { none } else { :empty_heap }
+    :lay(id, _) => {
+      source = @places.get(id) else return :out_of_reach
+      if source is :mill or source == :rack(@mover()) { none } else { :out_of_reach }
+    }
+  }
+}
+
+// Where a move leaves the plank with this id, which was at `place`.
+spec fn place_after(move: Move, mover: Dock, id: Int, place: Place) -> Place {
+  match move {
+    :salvage => if place is :heap { :rack(mover) } else { place }
+    :lay(laid, berth) if id == laid => :hull(mover, berth)
+    :lay(_, berth) => if place == :hull(mover, berth) { :heap } else { place }
+  }
+}
+
+// Takes the mover's turn, or fails with a Refusal.
+pub fn Game.play(edit self, move: Move, edit rng: Rng) -> Deed {
+  claim fails == ((old self).refusal(move) is not none)
+
+  // **A refusal costs nothing.**
+  claim if fails { identical(self, old self) and identical(rng, old rng) }
+  claim if succeeds { @turns_taken == old @turns_taken + 1 }
+
+  // **Planks keep their identity,** and only the mill makes more.
+  claim @pattern == old @pattern and @places.size >= old @places.size
+  claim every id in 0..(old @places).size { @paints[id] == (old @paints)[id] }
+  claim every id in (old @places).size..@places.size { @places[id] is :mill }
+  claim if succeeds {
+    every id in 0..(old @places).size {
+      @places[id] == place_after(move, (old self).mover(), id, (old @places)[id])
+    }
+  }
+
+  // **Hands off.** Nothing enters or leaves the other dock's hull or rack.
+  claim every id in 0..(old @places).size {
+    @places[id] == (old @places)[id]
+      or not (is_in(@places[id], (old self).mover().other())
+        or is_in((old @places)[id], (old self).mover().other()))
+  }
+
+  if @refusal(move) is some(reason) { fail reason }
+  deed = match move {
+    :salvage => @salvage()
+    :lay(id, berth) => @lay(id, berth, edit rng)
+  }
+
+  @turns_taken += 1
+  deed
+}
+
+spec fn is_in(place: Place, dock: Dock) -> Bool {
+  place == :rack(dock) or (place is :hull(owner, _) and owner == dock)
+}
+
+fn Game.salvage(edit self) -> Deed {
+  hauled = @planks_at(:heap)
+  rack = Place.rack(@mover())
+  @places = @places.map(place => if place is :heap { rack } else { place })
+  :salvaged(hauled)
+}
+
+fn Game.lay(edit self, id: Size, berth: Berth, edit rng: Rng) -> Deed {
+  require id < @places.size
+
+  target = Place.hull(@mover(), berth)
+  is_from_mill = @places[id] is :mill
+  ousted = @places.find(target).map(held => @plank(held))
+  if ousted is some(plank) { @places[plank.id] = :heap }
+  @places[id] = target
+  if is_from_mill { @saw_plank(edit rng) }
+
+  if is_from_mill and ousted is some(plank) { return :replaced(@plank(id), plank) }
+  :fitted(@plank(id), ousted)
+}
+
+// Returns the planks that a dock could lay: those at the mill, and then those on its rack.
+pub fn Game.planks_in_reach(self, dock: Dock) -> List<Plank> {
+  @planks_at(:mill) + @planks_at(:rack(dock))
+}
+
+pub fn Game.legal_moves(self) -> List<Move> {
+  var moves: List<Move> = [:salvage]
+  for plank in @planks_in_reach(@mover()) {
+    for berth in 0..berth_count { moves.push(:lay(plank.id, berth)) }
+  }
+
+  moves.retain(move => @refusal(move) is none)
+  moves
+}

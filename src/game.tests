@@ -1,0 +1,78 @@
+fn names(planks: [Plank]) -> Text { planks.map(plank => plank.name()).join(" ") }
+
+fn Game.first_at_mill(self) -> Size { @planks_at(:mill)[0].id }
+
+// Every plank that can be seen anywhere, by id.
+fn Game.stocktake(self) -> List<Plank> {
+  var seen = @planks_at(:mill) + @planks_at(:heap)
+  for dock in Dock.all {
+    seen += @planks_at(:rack(dock)) + @hull(dock).filter_map(held => held)
+  }
+
+  seen.sorted_by(plank => plank.id)
+}
+
+test "a contest begins with the whole ship in the repair dock" {
+  var rng = random.new(1)
+  game = Game.new(edit rng)
+  expect game.hull(:repair) == ship.original_hull(game.pattern)
+  expect game.hull(:rebuild) == ship.empty_hull and game.mover() is :repair
+  expect names(game.planks_at(:mill)) == "1 2" and game.planks_at(:heap).is_empty()
+}
+
+test "a plank is replaced, salvaged and fitted in the other dock" {
+  var rng = random.new(1), game = Game.new(edit rng)
+  berth = 7
+  plank = game.plank(berth)
+  fresh = game.planks_at(:mill)[0]
+  expect game.play(:lay(fresh.id, berth), edit rng) == :replaced(fresh, plank)
+  expect game.planks_at(:heap) == [plank] and names(game.planks_at(:mill)) == "2 3"
+  expect game.play(:salvage, edit rng) == :salvaged([plank])
+  expect game.play(:lay(plank.id, 0), edit rng) fails :out_of_reach
+  _ = game.play(:lay(game.first_at_mill(), berth), edit rng)
+  expect game.play(:lay(plank.id, 0), edit rng) == :fitted(plank, none)
+  expect game.hull(:rebuild)[0] == plank and game.planks_at(:rack(:rebuild)).is_empty()
+}
+
+test "the repair dock can salvage a plank that was left, and fit it back" {
+  var rng = random.new(1), game = Game.new(edit rng)
+  berth = 7
+  plank = game.plank(berth)
+  fresh = game.planks_at(:mill)[0]
+  _ = game.play(:lay(fresh.id, berth), edit rng)
+  expect game.play(:lay(game.first_at_mill(), 0), edit rng) is :fitted(_, none)
+  _ = game.play(:salvage, edit rng)
+  _ = game.play(:lay(game.first_at_mill(), 1), edit rng)
+  expect game.play(:lay(plank.id, berth), edit rng) == :fitted(plank, fresh)
+  expect game.hull(:repair) == ship.original_hull(game.pattern)
+  expect game.planks_at(:heap) == [fresh]
+}
+
+test "an empty heap, a plank in a hull and a plank that doesn't exist are refused" {
+  var rng = random.new(1), game = Game.new(edit rng)
+  expect game.play(:salvage, edit rng) fails :empty_heap
+  expect game.play(:lay(each(0, 17, 1000), 3), edit rng) fails :out_of_reach
+}
+
+test "any contest runs to its end, with every plank in sight exactly once" (seed: u32) {
+  var rng = random.new(seed), game = Game.new(edit rng)
+  for _ in 0..2 * rounds {
+    before = game.stocktake()
+    moves = game.legal_moves()
+    is_salvaging = moves.has(:salvage) and rng.below(4) == 0
+    move = if is_salvaging {
+      Move.salvage
+    } else {
+      rng.choice(moves) else panic("no move is legal")
+    }
+
+    _ = game.play(move, edit rng)
+
+    after = game.stocktake()
+    expect after.map(plank => plank.id) == List.filled_by(after.size, id => id)
+    expect after[..before.size] == before and game.planks_at(:mill).size == mill_stock
+  }
+
+  expect game.is_over() and game.legal_moves().is_empty()
+  expect game.play(:lay(game.first_at_mill(), 0), edit rng) fails :game_over
+}
