@@ -2,6 +2,7 @@
 // caller keeps, so a Game holds nothing that a player can't see.
 import random { Rng }
 import ./judges { Exhibit }
+import ./rot { Rot }
 import ./ship { Berth, Dock, Hull, Paint, Pattern, Plank, berth_count }
 
 // Each dock has one turn in a round, and the repair dock goes first.
@@ -16,10 +17,15 @@ pub type Place = mill | heap | rack(Dock) | hull(Dock, Berth)
 pub type Game {
   pub readonly pattern: Pattern,
   pub readonly turns_taken: Size = 0,
+  pub readonly rot: Rot,
   paints: List<Paint>,
   places: List<Place>,
 }
   claim @paints.size == @places.size and @turns_taken <= 2 * rounds
+  claim @places.has(:mill)
+  // **The repair gets done.** The repair dock always has enough turns left for what it owes.
+  claim @rot.owed <= (2 * rounds - @turns_taken) / 2
+  claim @rot.owed == 0 or @rot.untouched() >= berth_count - (@turns_taken + 1) / 2
   // **One plank to a berth.**
   claim every a in 0..@places.size {
     every b in 0..@places.size {
@@ -36,33 +42,44 @@ pub type Deed =
   | fitted(laid: Plank, ousted: Plank?)
   | salvaged(List<Plank>)
 
-pub table Refusal | message: Str {
-  game_over       | "The contest is over."
-  empty_heap      | "There's nothing on the heap to salvage."
-  out_of_reach    | "That plank isn't at the mill or on your rack."
+pub table Refusal  | message: Str {
+  game_over        | "The contest is over."
+  empty_heap       | "There's nothing on the heap to salvage."
+  out_of_reach     | "That plank isn't at the mill or on your rack."
+  must_repair      | "You have no spare turns left, so you must replace a rotten plank."
+  needs_new_timber | "A rotten plank has to be replaced with a new one from the mill."
 }
 
 pub fn Game.new(edit rng: Rng) -> Game {
   pattern = ship.random_pattern(edit rng)
-  var game = Game {
-    pattern,
-    paints: List.filled_by(berth_count, berth => pattern[berth]),
-    places: List.filled_by(berth_count, berth => Place.hull(:repair, berth)),
+  var paints = List.filled_by(berth_count, berth => pattern[berth])
+  var places = List.filled_by(berth_count, berth => Place.hull(:repair, berth))
+  for _ in 0..mill_stock {
+    paints.push(random_paint(edit rng))
+    places.push(:mill)
   }
 
-  for _ in 0..mill_stock { game.saw_plank(edit rng) }
-  game
+  Game { pattern, rot: Rot.new(edit rng), paints, places }
 }
 
-fn Game.saw_plank(edit self, edit rng: Rng) {
-  @paints.push(Paint.all[rng.below(Paint.all.size)])
-  @places.push(:mill)
-}
+fn random_paint(edit rng: Rng) -> Paint { Paint.all[rng.below(Paint.all.size)] }
 
 pub fn Game.is_over(self) -> Bool { @turns_taken == 2 * rounds }
 
 pub fn Game.mover(self) -> Dock {
   if @turns_taken % 2 == 0 { :repair } else { :rebuild }
+}
+
+// How many turns a dock has left, including one that it's about to take.
+pub fn Game.turns_left(self, dock: Dock) -> Int {
+  (2 * rounds - @turns_taken + if dock is :rebuild { 1 } else { 0 }) / 2
+}
+
+// How many of its turns the repair dock needn't spend on a rotten plank.
+pub fn Game.spare_turns(self) -> Int { @turns_left(:repair) - @rot.owed }
+
+pub fn Game.is_rotten(self, dock: Dock, berth: Berth) -> Bool {
+  dock is :repair and @rot.rotten.has(berth)
 }
 
 fn Game.plank(self, id: Size) -> Plank { Plank { id, paint: @paints[id] } }
@@ -115,13 +132,14 @@ pub fn Game.exhibit(self) -> Exhibit {
 // Returns why the mover can't make this move, or none if they can.
 pub fn Game.refusal(self, move: Move) -> Refusal? {
   if @is_over() { return :game_over }
-  match move {
-    :salvage => if @places.has(:heap) { none } else { :empty_heap }
-    :lay(id, _) => {
-      source = @places.get(id) else return :out_of_reach
-      if source is :mill or source == :rack(@mover()) { none } else { :out_of_reach }
-    }
-  }
+  is_on_rot = move is :lay(_, berth) and @is_rotten(@mover(), berth)
+  if @mover() is :repair and @spare_turns() == 0 and not is_on_rot { return :must_repair }
+
+  :lay(id, _) = move else return if @places.has(:heap) { none } else { :empty_heap }
+  source = @places.get(id) else return :out_of_reach
+  if source is :mill { return none }
+  if source != :rack(@mover()) { return :out_of_reach }
+  if is_on_rot { :needs_new_timber } else { none }
 }
 
 // Where a move leaves the plank with this id, which was at `place`.
@@ -159,13 +177,10 @@ pub fn Game.play(edit self, move: Move, edit rng: Rng) -> Deed {
   }
 
   if @refusal(move) is some(reason) { fail reason }
-  deed = match move {
+  match move {
     :salvage => @salvage()
     :lay(id, berth) => @lay(id, berth, edit rng)
   }
-
-  @turns_taken += 1
-  deed
 }
 
 spec fn is_in(place: Place, dock: Dock) -> Bool {
@@ -173,21 +188,31 @@ spec fn is_in(place: Place, dock: Dock) -> Bool {
 }
 
 fn Game.salvage(edit self) -> Deed {
+  proved require @refusal(:salvage) is none
+
   hauled = @planks_at(:heap)
   rack = Place.rack(@mover())
   @places = @places.map(place => if place is :heap { rack } else { place })
+  @turns_taken += 1
   :salvaged(hauled)
 }
 
 fn Game.lay(edit self, id: Size, berth: Berth, edit rng: Rng) -> Deed {
-  require id < @places.size
+  proved require @refusal(:lay(id, berth)) is none
 
-  target = Place.hull(@mover(), berth)
+  mover = @mover()
+  target = Place.hull(mover, berth)
   is_from_mill = @places[id] is :mill
   ousted = @places.find(target).map(held => @plank(held))
   if ousted is some(plank) { @places[plank.id] = :heap }
   @places[id] = target
-  if is_from_mill { @saw_plank(edit rng) }
+  if is_from_mill {
+    @paints.push(random_paint(edit rng))
+    @places.push(:mill)
+  }
+
+  if mover is :repair { @rot.take_out(berth, edit rng) }
+  @turns_taken += 1
 
   if is_from_mill and ousted is some(plank) { return :replaced(@plank(id), plank) }
   :fitted(@plank(id), ousted)
@@ -196,6 +221,16 @@ fn Game.lay(edit self, id: Size, berth: Berth, edit rng: Rng) -> Deed {
 // Returns the planks that a dock could lay: those at the mill, and then those on its rack.
 pub fn Game.planks_in_reach(self, dock: Dock) -> List<Plank> {
   @planks_at(:mill) + @planks_at(:rack(dock))
+}
+
+// **Nobody is ever stuck.** Until the last turn is over, some plank at the mill can be laid.
+pub proof fn there_is_always_a_move(game: Game) {
+  require not game.is_over()
+  claim any move: Move { game.refusal(move) is none }
+
+  if game.places.find(:mill) is some(id) {
+    prove game.refusal(:lay(id, game.rot.rotten.first() else 0)) is none
+  }
 }
 
 pub fn Game.legal_moves(self) -> List<Move> {

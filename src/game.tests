@@ -22,13 +22,13 @@ test "a contest begins with the whole ship in the repair dock" {
 
 test "a plank is replaced, salvaged and fitted in the other dock" {
   var rng = random.new(1), game = Game.new(edit rng)
-  berth = 7
+  berth = game.rot.rotten[0]
   plank = game.plank(berth)
   fresh = game.planks_at(:mill)[0]
   expect game.play(:lay(fresh.id, berth), edit rng) == :replaced(fresh, plank)
   expect game.planks_at(:heap) == [plank] and names(game.planks_at(:mill)) == "2 3"
   expect game.play(:salvage, edit rng) == :salvaged([plank])
-  expect game.play(:lay(plank.id, 0), edit rng) fails :out_of_reach
+  expect game.play(:lay(plank.id, berth), edit rng) fails :out_of_reach
   _ = game.play(:lay(game.first_at_mill(), berth), edit rng)
   expect game.play(:lay(plank.id, 0), edit rng) == :fitted(plank, none)
   expect game.hull(:rebuild)[0] == plank and game.planks_at(:rack(:rebuild)).is_empty()
@@ -36,7 +36,7 @@ test "a plank is replaced, salvaged and fitted in the other dock" {
 
 test "the repair dock can salvage a plank that was left, and fit it back" {
   var rng = random.new(1), game = Game.new(edit rng)
-  berth = 7
+  berth = game.rot.rotten[0]
   plank = game.plank(berth)
   fresh = game.planks_at(:mill)[0]
   _ = game.play(:lay(fresh.id, berth), edit rng)
@@ -52,6 +52,25 @@ test "an empty heap, a plank in a hull and a plank that doesn't exist are refuse
   var rng = random.new(1), game = Game.new(edit rng)
   expect game.play(:salvage, edit rng) fails :empty_heap
   expect game.play(:lay(each(0, 17, 1000), 3), edit rng) fails :out_of_reach
+}
+
+test "a salvaged plank can't stand in for new timber" {
+  var rng = random.new(1), game = Game.new(edit rng)
+  berth = game.rot.rotten[0]
+  _ = game.play(:lay(game.first_at_mill(), berth), edit rng)
+  _ = game.play(:lay(game.first_at_mill(), 0), edit rng)
+  _ = game.play(:salvage, edit rng)
+  _ = game.play(:lay(game.first_at_mill(), 1), edit rng)
+  expect game.play(:lay(berth, game.rot.rotten[0]), edit rng) fails :needs_new_timber
+}
+
+test "after three spare turns, the repair dock can only replace a rotten plank" {
+  var rng = random.new(1), game = Game.new(edit rng)
+  var berth: Berth = 0
+  while game.is_rotten(:repair, berth) { berth += 1 }
+  for _ in 0..6 { _ = game.play(:lay(game.first_at_mill(), berth), edit rng) }
+  expect game.spare_turns() == 0 and game.legal_moves().size == mill_stock * rot.showing
+  expect game.play(each(:salvage, :lay(game.first_at_mill(), berth)), edit rng) fails :must_repair
 }
 
 test "any contest runs to its end, with every plank in sight exactly once" (seed: u32) {
@@ -71,8 +90,9 @@ test "any contest runs to its end, with every plank in sight exactly once" (seed
     after = game.stocktake()
     expect after.map(plank => plank.id) == List.filled_by(after.size, id => id)
     expect after[..before.size] == before and game.planks_at(:mill).size == mill_stock
+    expect game.rot.rotten.all(berth => game.hull(:repair)[berth]?.id == berth)
   }
 
-  expect game.is_over() and game.legal_moves().is_empty()
+  expect game.is_over() and game.legal_moves().is_empty() and game.rot.owed == 0
   expect game.play(:lay(game.first_at_mill(), 0), edit rng) fails :game_over
 }

@@ -1,0 +1,68 @@
+// Rot in the old ship, which is what makes the repair dock part with its planks.
+import random { Rng }
+import ./ship { Berth, berth_count }
+
+// How many rotten planks have to be replaced in a contest, and how many show at once.
+pub const quota = 11
+pub const showing = 3
+
+// Only a plank that has been in its berth from the start can rot.
+pub type Rot {
+  pub readonly owed: Size = quota,
+  pub readonly rotten: List<Berth>,
+  sound: List<Berth>,
+}
+  claim (@owed > 0) == (@rotten.size > 0)
+
+pub fn Rot.new(edit rng: Rng) -> Rot {
+  claim result.owed == quota and result.untouched() == berth_count
+
+  var berths: List<Berth> = List.filled_by(berth_count, berth => berth)
+  rng.shuffle(edit berths)
+  Rot { rotten: berths[..showing], sound: berths[showing..] }
+}
+
+// How many planks have been in their berths from the start.
+pub spec fn Rot.untouched(self) -> Int { @rotten.size + @sound.size }
+
+// Records that the plank in this berth was taken out. Once the quota is met, the rot stops.
+pub fn Rot.take_out(edit self, berth: Berth, edit rng: Rng) {
+  proved require @owed == 0 or @untouched() > 1
+  claim @owed == old @owed - if (old @rotten).has(berth) { 1 } else { 0 }
+  claim @owed == 0 or @untouched() >= (old self).untouched() - 1
+
+  if @rotten.find(berth) is some(at) {
+    _ = @rotten.remove(at)
+    @owed -= 1
+    if @owed == 0 {
+      @rotten.clear()
+    } else if not @sound.is_empty() {
+      @rotten.push(@sound.remove(rng.below(@sound.size)))
+    }
+  } else if @sound.find(berth) is some(at) {
+    _ = @sound.remove(at)
+  }
+}
+
+test "the rot moves on to another plank each time, until the quota is met" (seed: u32) {
+  var rng = random.new(seed), rot = Rot.new(edit rng), replaced = Set<Berth>()
+  for _ in 0..quota {
+    expect Set.of(rot.rotten).size == showing and not rot.rotten.any(berth => replaced.has(berth))
+    berth = rot.rotten[rng.below(showing)]
+    replaced.add(berth)
+    rot.take_out(berth, edit rng)
+  }
+
+  expect rot.owed == 0 and rot.rotten.is_empty()
+}
+
+test "taking out a sound plank isn't counted, and its berth never rots" (seed: u32) {
+  var rng = random.new(seed), rot = Rot.new(edit rng)
+  berth = rot.sound[0]
+  rot.take_out(berth, edit rng)
+  expect rot.owed == quota
+  while rot.owed > 0 {
+    expect not rot.rotten.has(berth)
+    rot.take_out(rot.rotten[0], edit rng)
+  }
+}
