@@ -82,7 +82,7 @@ pub fn Game.is_rotten(self, dock: Dock, berth: Berth) -> Bool {
   dock is :repair and @rot.rotten.has(berth)
 }
 
-fn Game.plank(self, id: Size) -> Plank { Plank { id, paint: @paints[id] } }
+pub fn Game.plank(self, id: Size) -> Plank { Plank { id, paint: @paints[id] } }
 
 // Original planks come first.
 pub fn Game.planks_at(self, place: Place) -> List<Plank> {

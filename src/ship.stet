@@ -24,6 +24,14 @@ pub fn touches(a: Berth, b: Berth) -> Bool {
   (column_of(a) - column_of(b)).abs() + (row_of(a) - row_of(b)).abs() == 1
 }
 
+// For each berth, those that it touches.
+pub const touching: List<List<Berth>> = List.filled_by(berth_count, berth => berths_touching(berth))
+
+fn berths_touching(berth: Berth) -> List<Berth> {
+  all: List<Berth> = List.filled_by(berth_count, other => other)
+  all.filter(other => touches(berth, other))
+}
+
 pub type Paint = red | gold | green | blue | white
 
 // The paint that each berth had on the original ship.

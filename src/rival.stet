@@ -1,0 +1,129 @@
+// The computer's shipwright. It shortlists moves by a rule of thumb, and then imagines the rest of
+// the contest after each of them, with luck of its own.
+import random { Rng }
+import ./game { Game, Move }
+import ./judges { Judge }
+import ./ship { Berth, Dock, Hull, Pattern, Plank }
+
+// `trials` is how many endings it imagines for each move on its shortlist.
+pub table Skill | trials: Size {
+  apprentice    | 0
+  journeyman    | 6
+  master        | 120
+}
+
+const shortlist_size = 10
+
+// What the rule of thumb is willing to pay for each thing.
+const paint_worth = 30
+const timber_worth = 30
+const joint_worth = 20
+const home_worth = 10
+const repair_worth = 90
+
+// Up to this much is added at random to a move's worth, so that imagined contests differ.
+const whim = 30
+
+// In judging an ending, a win is worth this many planks of lead.
+const win_worth = 30
+
+// What a plank is worth in one berth of a hull.
+fn worth(hull: Hull, pattern: Pattern, plank: Plank, berth: Berth) -> Int {
+  paint = if plank.paint == pattern[berth] { paint_worth } else { 0 }
+  if not plank.is_original() { return paint }
+
+  joints = ship.touching[berth].count(
+    next => hull[next] is some(held) and ship.were_neighbors(plank, held)
+  )
+  paint + timber_worth + joints * joint_worth + if plank.id == berth { home_worth } else { 0 }
+}
+
+fn originals_at(game: Game, place: game.Place) -> Int {
+  game.planks_at(place).count(plank => plank.is_original())
+}
+
+// The repair dock salvages mostly to spite its rival. The other dock needs turns to fit its haul.
+fn salvage_worth(game: Game) -> Int {
+  haul = originals_at(game, :heap)
+  if game.mover() is :repair { return (haul - 1) * timber_worth / 2 }
+
+  waiting = originals_at(game, :rack(:rebuild))
+  fitting_turns = game.turns_left(:rebuild) - 1 - waiting
+  min(haul, fitting_turns) * timber_worth - waiting * timber_worth / 3
+}
+
+data Idea { move: Move, worth: Int }
+
+// Returns each legal move, with what the rule of thumb makes of it.
+fn ideas(game: Game, edit rng: Rng) -> List<Idea> {
+  dock = game.mover()
+  hull = game.hull(dock)
+  game.legal_moves().map(move => {
+    gain = match move {
+      :salvage => salvage_worth(game)
+      :lay(id, berth) => {
+        lost = hull[berth].map(held => worth(hull, game.pattern, held, berth)) else 0
+        repair = if game.is_rotten(dock, berth) { repair_worth } else { 0 }
+        worth(hull, game.pattern, game.plank(id), berth) - lost + repair
+      }
+    }
+
+    Idea { move, worth: gain + rng.below(whim) }
+  })
+}
+
+fn first_thought(game: Game, edit rng: Rng) -> Move {
+  ideas(game, edit rng).max_by(idea => idea.worth)?.move else panic("there's always a move")
+}
+
+// Salvaging is always considered, since the rule of thumb is poor at timing it.
+fn shortlist(game: Game, edit rng: Rng) -> List<Move> {
+  ranked = ideas(game, edit rng).sorted_by(idea => (idea.move is not :salvage, -idea.worth))
+  ranked.first_items(shortlist_size).map(idea => idea.move)
+}
+
+// How good an ending is for a dock.
+fn ending_worth(game: Game, dock: Dock) -> Int {
+  exhibit = game.exhibit()
+  var lead = 0, votes = 0
+  for judge in Judge.all {
+    scores = exhibit.scores(judge)
+    margin = scores.of_dock(dock) - scores.of_dock(dock.other())
+    lead += margin
+    votes += margin.sign()
+  }
+
+  votes.sign() * win_worth + lead
+}
+
+// Makes a move, plays out the contest by the rule of thumb, and returns how well it ends.
+fn imagine(take game: Game, first: Move, edit rng: Rng) -> Int {
+  dock = game.mover()
+  var move = first
+  loop {
+    _ = game.play(move, edit rng) catch _ { panic("the rival only considers legal moves") }
+    if game.is_over() { return ending_worth(game, dock) }
+    move = first_thought(game, edit rng)
+  }
+}
+
+// Chooses the mover's move. `rng` mustn't be the contest's own, or the rival would see the future.
+pub fn choose(game: Game, skill: Skill, edit rng: Rng) -> Move {
+  require not game.is_over()
+
+  if skill.trials == 0 { return first_thought(game, edit rng) }
+
+  // Each move meets the same luck, so that few trials are enough to compare them.
+  seed = rng.next()
+  best = shortlist(game, edit rng).max_by(move => {
+    var total = 0
+    for trial in 0..skill.trials {
+      var luck = random.stream(seed, trial)
+      total += imagine(game, move, edit luck)
+    }
+
+    total
+  })
+
+  best else panic("there's always a move")
+}
