@@ -1,0 +1,92 @@
+// One contest as the player meets it: which dock they run, what they're pointing at, and what has
+// just happened.
+import random { Rng }
+import ./game { Deed, Game, Move, Refusal }
+import ./judges { Exhibit }
+import ./rival { Skill }
+import ./ship { Berth, Dock, Plank }
+
+pub data Turn { dock: Dock, deed: Deed }
+
+pub type Bout {
+  pub readonly game: Game,
+  pub readonly player: Dock,
+  pub readonly skill: Skill,
+  pub readonly cursor: Berth,
+  pub readonly history: List<Turn> = [],
+  // Why the player's last try was refused, until they do something else.
+  pub readonly refusal: Refusal? = none,
+  // A position among the planks in the player's reach.
+  choice: Size = 0,
+  // These are kept apart, so that the rival's imagined contests say nothing about the real one.
+  luck: Rng,
+  rival_luck: Rng,
+}
+
+pub fn Bout.new(seed: u64, player: Dock, skill: Skill) -> Bout {
+  var luck = random.stream(seed, 0)
+  game = Game.new(edit luck)
+  cursor = if player is :repair { game.rot.rotten[0] } else { 0 }
+  Bout { game, player, skill, cursor, luck, rival_luck: random.stream(seed, 1) }
+}
+
+pub fn Bout.is_players_turn(self) -> Bool { not @game.is_over() and @game.mover() == @player }
+
+pub fn Bout.is_rivals_turn(self) -> Bool { not @game.is_over() and @game.mover() != @player }
+
+pub fn Bout.chosen_plank(self) -> Plank { @game.planks_in_reach(@player)[@choice] }
+
+// Steps through the planks in reach, and goes around at either end.
+pub fn Bout.choose_next(edit self, step: Int) {
+  @choice = (@choice + step).floor_mod(@game.planks_in_reach(@player).size)
+  @refusal = none
+}
+
+// The cursor stops at the hull's edge.
+pub fn Bout.move_cursor(edit self, across: Int, down: Int) {
+  @cursor =
+    ship.berth_at(ship.column_of(@cursor) + across, ship.row_of(@cursor) + down) else @cursor
+  @refusal = none
+}
+
+// The move that lays the chosen plank at the cursor.
+pub fn Bout.aimed_move(self) -> Move { :lay(@chosen_plank().id, @cursor) }
+
+pub data Preview { deed: Deed, exhibit: Exhibit }
+
+// Returns what the aimed move would do, or none if the player can't make it now.
+pub fn Bout.preview(self) -> Preview? {
+  if not @is_players_turn() { return none }
+
+  // Luck only decides what comes next, which a preview doesn't show.
+  var imagined = @game, unused_luck = random.new(0)
+  deed = imagined.play(@aimed_move(), edit unused_luck) catch _ { return none }
+  Preview { deed, exhibit: imagined.exhibit() }
+}
+
+// Makes the player's move, or notes why it's refused. It does nothing out of turn.
+pub fn Bout.try_move(edit self, move: Move) {
+  claim if not (old self).is_players_turn() or (old @game).refusal(move) is not none {
+    identical(@game, old @game) and identical(@luck, old @luck)
+  }
+
+  if not @is_players_turn() { return }
+  deed = @game.play(move, edit @luck) catch reason {
+    @refusal = reason
+    return
+  }
+
+  @history.push(Turn { dock: @player, deed })
+  @refusal = none
+
+  // An original plank on the rack is the likeliest next choice.
+  @choice = @game.planks_in_reach(@player).find_where(plank => plank.is_original()) else 0
+}
+
+pub fn Bout.take_rivals_turn(edit self) {
+  require @is_rivals_turn()
+
+  move = rival.choose(@game, @skill, edit @rival_luck)
+  deed = @game.play(move, edit @luck) catch _ { panic("the rival only chooses legal moves") }
+  @history.push(Turn { dock: @player.other(), deed })
+}

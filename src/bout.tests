@@ -1,0 +1,62 @@
+test "the cursor stops at the edges, and the choice of plank goes around" {
+  var bout = Bout.new(1, :rebuild, :apprentice)
+  bout.move_cursor(-1, 0)
+  bout.move_cursor(0, -1)
+  expect bout.cursor == 0
+  for _ in 0..9 { bout.move_cursor(1, 0) }
+  expect bout.cursor == 4
+
+  bout.choose_next(-1)
+  expect bout.chosen_plank().name() == "2"
+  bout.choose_next(1)
+  expect bout.chosen_plank().name() == "1"
+}
+
+test "the player can't move on the rival's turn" {
+  var bout = Bout.new(1, :rebuild, :apprentice)
+  bout.try_move(bout.aimed_move())
+  expect bout.game.turns_taken == 0 and bout.preview() is none
+}
+
+test "a refused move keeps the turn, and says why until the next key" {
+  var bout = Bout.new(1, :repair, :apprentice)
+  bout.try_move(:salvage)
+  expect bout.is_players_turn() and bout.refusal == :empty_heap
+  bout.move_cursor(1, 0)
+  expect bout.refusal is none
+}
+
+test "after a salvage, the original plank is ready to fit" {
+  var bout = Bout.new(1, :rebuild, :apprentice)
+  bout.take_rivals_turn()
+  bout.try_move(:salvage)
+  expect bout.chosen_plank().is_original()
+}
+
+test "a preview shows just what the move then does" (seed: u64, player: Dock) {
+  var bout = Bout.new(seed, player, :apprentice), rng = random.new(seed)
+  while not bout.game.is_over() {
+    if bout.is_rivals_turn() {
+      bout.take_rivals_turn()
+      continue
+    }
+
+    bout.choose_next(rng.below(5))
+    bout.cursor = rng.below(ship.berth_count)
+    preview = bout.preview()
+    bout.try_move(bout.aimed_move())
+    expect (preview is none) == (bout.refusal is not none)
+    if preview is some(shown) {
+      expect shown.exhibit == bout.game.exhibit() and bout.history.last()?.deed == shown.deed
+    } else {
+      bout.try_move(:salvage)
+    }
+  }
+}
+
+test "the rival's move doesn't depend on what the mill and the rot will do next" (other: u64) {
+  var bout = Bout.new(1, :rebuild, :journeyman), luckier = Bout { ..bout, luck: random.new(other) }
+  bout.take_rivals_turn()
+  luckier.take_rivals_turn()
+  expect bout.history == luckier.history
+}
