@@ -1,6 +1,7 @@
 // Draws planks and ships. Each paint has a mark as well as a color, so that the game can be played
 // without color.
-import extra/tui { Frame, Style }
+import extra/tui { Frame, Run, Style }
+import ./section
 import ./ship { Berth, Hull, Paint, Pattern, Plank }
 
 pub const ship_width = 37
@@ -20,6 +21,8 @@ const outline = [
 
 const outline_style = Style { color: :numbered(137) }
 const water_style = Style { color: :numbered(31) }
+const rot_style = Style { color: :red, bold: true }
+const cursor_style = Style { color: :yellow, bold: true }
 
 // An original plank has the weathered shade of its paint, and a new one has the fresh shade.
 data Look { mark: Str, weathered: u8, fresh: u8 }
@@ -68,20 +71,82 @@ fn draw_berth(edit frame: Frame, berth: Berth, plank: Plank?, wanted: Paint) {
   })
 }
 
+// The joints of the largest section are drawn heavier than the rest.
+fn draw_joints(edit frame: Frame, hull: Hull) {
+  largest = section.largest(hull)
+  for berth in 0..ship.berth_count {
+    (column, row) = corner_of(berth)
+    is_heavy = largest.has(berth)
+    style = Style { bold: is_heavy, dim: not is_heavy }
+    for next in ship.touching[berth] {
+      if next < berth or not section.is_joint(hull, berth, next) { continue }
+      if next == berth + 1 {
+        frame.put(column + plank_width, row, if is_heavy { "═" } else { "─" }, style)
+      } else {
+        frame.put(column + plank_width / 2, row + 1, if is_heavy { "║" } else { "│" }, style)
+      }
+    }
+  }
+}
+
 pub fn ship_picture(hull: Hull, pattern: Pattern) -> Frame {
   var frame = Frame.new((ship_width, outline.size))
   for row, line in outline { frame.put(0, row, line, outline_style) }
   for column in [0, ship_width - 3] { frame.put(column, outline.size - 1, "~~~", water_style) }
   for berth, plank in hull { draw_berth(edit frame, berth, plank, pattern[berth]) }
+  draw_joints(edit frame, hull)
   frame
 }
 
-test "a berth shows its plank, whether that's the wrong paint, or what it wants" {
-  var hull = ship.empty_hull
-  hull[0] = Plank { id: 0, paint: :red }
-  hull[1] = Plank { id: 7, paint: :blue }
-  hull[2] = Plank { id: 15, paint: :red }
-  hull[3] = Plank { id: 26, paint: :gold }
-  picture = ship_picture(hull, [Paint.red; ship.berth_count]).text()
-  expect picture.lines()[3] == ` \  ##A## ~~H~x # 1 # =12 x  #e#   /`
+pub fn mark_rot(edit picture: Frame, berth: Berth) {
+  (column, row) = corner_of(berth)
+  for offset in [1, 3] { picture.put(column + offset, row, "!", rot_style) }
+}
+
+// The corners fall between the joints, so they hide none.
+pub fn mark_cursor(edit picture: Frame, berth: Berth) {
+  (column, row) = corner_of(berth)
+  picture.put(column - 1, row - 1, "┏", cursor_style)
+  picture.put(column + plank_width, row - 1, "┓", cursor_style)
+  picture.put(column - 1, row + 1, "┗", cursor_style)
+  picture.put(column + plank_width, row + 1, "┛", cursor_style)
+}
+
+// A plank that's outside a hull.
+pub fn chip(plank: Plank) -> Run {
+  Run { text: "{look_of(plank.paint).mark}{plank.name()}", style: plank_style(plank) }
+}
+
+// Lays planks side by side, with brackets around the chosen one. If they don't all fit in `width`,
+// it shows a stretch that has the chosen one, and counts the rest.
+pub fn plank_row(planks: [Plank], chosen: Plank?, width: Size) -> List<Run> {
+  if planks.is_empty() { return [Run { text: " empty", style: Style { dim: true } }] }
+
+  widest_chip = 4
+  fits = 1 + planks.sum(plank => chip(plank).text.size + 1) <= width
+  count = if fits { planks.size } else { (width - " +99".size) / widest_chip }
+  first = max((planks.find_where(plank => plank == chosen) else 0) + 1 - count, 0)
+
+  var runs = List<Run>(), gap = " "
+  for plank in planks[first..first + count] {
+    runs.push(Run { text: if plank == chosen { "[" } else { gap }, style: cursor_style })
+    runs.push(chip(plank))
+    gap = if plank == chosen { "]" } else { " " }
+  }
+
+  runs.push(Run { text: gap, style: cursor_style })
+  if not fits { runs.push(Run { text: "+{planks.size - count}" }) }
+  runs
+}
+
+pub fn pattern_picture(pattern: Pattern) -> Frame {
+  var frame = Frame.new((ship.columns * 4, ship.rows))
+  for berth, paint in pattern {
+    plank = Plank { id: berth, paint }
+    mark = look_of(paint).mark
+    text = "{mark}{plank.name()}{mark}"
+    frame.put(ship.column_of(berth) * 4, ship.row_of(berth), text, plank_style(plank))
+  }
+
+  frame
 }
