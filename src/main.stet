@@ -3,11 +3,10 @@
 // Runs the contest on the terminal until the player quits.
 import cli
 import io
-import random
 import screen_io { ScreenIo }
 import terminal
 import extra/term_ui as ui
-import ./ship { Pattern }
+import ./bout { Bout }
 import ./view
 
 // Plays Which Is the Real Ship, a plank-swapping contest between two shipyards.
@@ -17,10 +16,10 @@ data Options is cli.Cli {}
 const time_to_stop = 5s
 
 // Takes over the terminal, runs the view until it ends, and then puts the terminal back.
-fn run_on_screen(edit pattern: Pattern) -> ui.Ending {
+fn run_on_screen(edit bout: Bout) -> ui.Ending {
   (ending, received) = terminal.full_screen(time_to_stop, screen => with ScreenIo = screen.io() {
-    ui.run(edit pattern, (edit draft, edit provider) => with ui.View = edit provider {
-      view.show(draft)
+    ui.run(edit bout, (edit draft, edit provider) => with ui.View = edit provider {
+      view.show(edit draft)
     })
   })
 
@@ -31,8 +30,8 @@ fn run_on_screen(edit pattern: Pattern) -> ui.Ending {
 
 fn main() -> u8 {
   _ = cli.read<Options>("realship") catch e { return cli.report(e) }
-  var rng = random.new(Random.below(Int.max_value())), pattern = ship.random_pattern(edit rng)
-  ending = run_on_screen(edit pattern) catch e {
+  var bout = Bout.new(Random.bytes(8).load_le64(0), :rebuild, :journeyman)
+  ending = run_on_screen(edit bout) catch e {
     return io.report(1, "realship: can't use the terminal: {e}")
   }
 

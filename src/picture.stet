@@ -8,7 +8,7 @@ pub const ship_width = 37
 const plank_width = 5
 
 const outline = [
-  `               /|  |\>>`,
+  `               /|  |\`,
   `             /__|  |__\`,
   `\_______________|__|________________/`,
   ` \                                 /`,
@@ -32,7 +32,7 @@ table look_of(paint: Paint) -> Look {
   :gold  => Look { mark: "=", weathered: 178, fresh: 229 }
   :green => Look { mark: ":", weathered: 71, fresh: 157 }
   :blue  => Look { mark: "~", weathered: 68, fresh: 153 }
-  :white => Look { mark: "/", weathered: 248, fresh: 231 }
+  :white => Look { mark: "%", weathered: 248, fresh: 231 }
 }
 
 fn plank_style(plank: Plank) -> Style {

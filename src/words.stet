@@ -1,0 +1,45 @@
+// What the screen says about the docks, the moves and the judges.
+import ./game { Deed }
+import ./judges { Judge }
+import ./ship { Dock, Plank }
+
+pub table dock_title(dock: Dock) -> Str {
+  :repair  => "REPAIR DOCK"
+  :rebuild => "REBUILDING DOCK"
+}
+
+pub table judge_name(judge: Judge) -> Str {
+  :timber  => "Dame Oakum"
+  :section => "Bosun Tenon"
+  :pattern => "Dr. Plumb"
+}
+
+pub table published_test(judge: Judge) -> Str {
+  :timber  => "most original planks"
+  :section => "largest joined section"
+  :pattern => "most paint that matches"
+}
+
+fn plank_title(plank: Plank) -> Text {
+  "{if plank.is_original() { "original" } else { "new" }} {plank.paint.name} {plank.name()}"
+}
+
+// Words a deed as something that's been done, or as something to do.
+pub fn deed_text(deed: Deed, is_done: Bool) -> Text {
+  match deed {
+    :replaced(laid, ousted) => {
+      verb = if is_done { "replaced" } else { "replace" }
+      "{verb} {plank_title(ousted)} with {plank_title(laid)}"
+    }
+    :fitted(laid, ousted) => {
+      verb = if is_done { "fitted" } else { "fit" }
+      rest = if ousted is some(plank) { " in place of {plank_title(plank)}" } else { "" }
+      "{verb} {plank_title(laid)}{rest}"
+    }
+    :salvaged(haul) => {
+      verb = if is_done { "salvaged" } else { "salvage" }
+      what = if haul is [plank] { plank_title(plank) } else { "{haul.size} planks" }
+      "{verb} {what} from the heap"
+    }
+  }
+}

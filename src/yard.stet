@@ -1,0 +1,146 @@
+// The screen while a contest is on: both docks, the loose planks, and how the judges stand.
+import extra/tui { Frame, Run, Style }
+import ./bout { Bout }
+import ./game
+import ./judges { Exhibit, Judge }
+import ./picture
+import ./ship { Dock }
+import ./words
+
+pub const width = 80
+pub const height = 24
+
+pub const bold = Style { bold: true }
+pub const muted = Style { dim: true }
+pub const accent = Style { color: :yellow, bold: true }
+
+// The first row of each part of the screen.
+const docks_row = 1
+const racks_row = 11
+const stock_row = 12
+const judges_row = 14
+const news_row = 19
+
+fn left_of(dock: Dock) -> Size {
+  if dock is :repair { 1 } else { 42 }
+}
+
+pub fn draw_title(edit frame: Frame, status: Str) {
+  frame.put(1, 0, "WHICH IS THE REAL SHIP", accent)
+  frame.put(width - 1 - status.char_count(), 0, status, bold)
+}
+
+// Shows a row of keys, each with what it does.
+pub fn draw_keys(edit frame: Frame, keys: [(Str, Str)]) {
+  frame.put(1, height - 1, "", muted)
+  for (key, action) in keys {
+    frame.append(key, bold)
+    frame.append(" {action}  ", muted)
+  }
+}
+
+pub fn draw_dock(edit frame: Frame, dock: Dock, player: Dock, vessel: Frame) {
+  frame.put(left_of(dock), docks_row, words.dock_title(dock), bold)
+  if dock == player { frame.append(" (you)", accent) } else { frame.append(" (rival)", muted) }
+  frame.put_frame(left_of(dock), docks_row + 1, vessel)
+}
+
+fn draw_docks(edit frame: Frame, bout: Bout) {
+  for dock in Dock.all {
+    var vessel = picture.ship_picture(bout.game.hull(dock), bout.game.pattern)
+    if dock is :repair {
+      for berth in bout.game.rot.rotten { picture.mark_rot(edit vessel, berth) }
+    }
+
+    if dock == bout.player { picture.mark_cursor(edit vessel, bout.cursor) }
+    draw_dock(edit frame, dock, bout.player, vessel)
+  }
+
+  frame.put(left_of(:repair), docks_row + 1, "{bout.game.rot.owed} to replace", Style {})
+  spare = bout.game.spare_turns().with_noun("spare turn", "spare turns")
+  frame.put(left_of(:repair) + 24, docks_row + 1, spare, Style {})
+}
+
+fn draw_planks(
+  edit frame: Frame,
+  column: Int,
+  row: Int,
+  title: Str,
+  bout: Bout,
+  place: game.Place,
+) {
+  room = if place is :heap { width - 1 - column } else { picture.ship_width }
+  frame.put(column, row, title, bold)
+  planks = picture.plank_row(bout.game.planks_at(place), bout.chosen_plank(), room - title.size)
+  frame.put_row(column + title.size, row, planks)
+}
+
+// With a preview, a score that the player's move would change is followed by its new value.
+fn draw_judges(edit frame: Frame, now: Exhibit, next: Exhibit?) {
+  frame.put(1, judges_row, "THE JUDGES", bold)
+  frame.put(38, judges_row, "Repair    Rebuilding", muted)
+  for index, judge in Judge.all {
+    row = judges_row + 1 + index
+    frame.put(1, row, words.judge_name(judge), Style {})
+    frame.put(13, row, words.published_test(judge), muted)
+    for dock in Dock.all {
+      score = now.scores(judge).of_dock(dock)
+      is_ahead = now.vote(judge) == dock
+      text = "{if is_ahead { "*" } else { " " }}{"{score}".pad_start(2)}"
+      frame.put(38 + 10 * Int(dock), row, text, if is_ahead { accent } else { Style {} })
+      if next?.scores(judge).of_dock(dock) is some(later) and later != score {
+        frame.append(" → {later}", Style { color: if later > score { :green } else { :red } })
+      }
+    }
+  }
+
+  frame.put(60, judges_row, "THE ORIGINAL", bold)
+  frame.put_frame(60, judges_row + 1, picture.pattern_picture(now.pattern))
+}
+
+fn draw_history(edit frame: Frame, bout: Bout) {
+  for index, turn in bout.history.last_items(2) {
+    (who, style) = if turn.dock == bout.player { ("You", muted) } else { ("Your rival", Style {}) }
+    frame.put(1, news_row + index, "{who} {words.deed_text(turn.deed, is_done: true)}.", style)
+  }
+}
+
+fn prompt(bout: Bout) -> Run {
+  if bout.is_rivals_turn() { return Run { text: "Your rival is thinking…", style: muted } }
+  if bout.refusal is some(reason) {
+    return Run { text: reason.message, style: Style { color: :red, bold: true } }
+  }
+
+  if bout.preview() is some(preview) {
+    return Run { text: "Enter to {words.deed_text(preview.deed, is_done: false)}.", style: accent }
+  }
+
+  reason = bout.game.refusal(bout.aimed_move()) else panic("a move with no preview is refused")
+  Run { text: reason.message, style: accent }
+}
+
+pub fn screen(bout: Bout) -> Frame {
+  require not bout.game.is_over()
+
+  var frame = Frame.new((width, height))
+  draw_title(edit frame, "Round {bout.game.turns_taken / 2 + 1} of {game.rounds}")
+  draw_docks(edit frame, bout)
+  for dock in Dock.all {
+    draw_planks(edit frame, left_of(dock), racks_row, "Rack", bout, :rack(dock))
+  }
+
+  draw_planks(edit frame, 1, stock_row, "Mill", bout, :mill)
+  draw_planks(edit frame, 22, stock_row, "Heap", bout, :heap)
+  draw_judges(edit frame, bout.game.exhibit(), bout.preview()?.exhibit)
+  draw_history(edit frame, bout)
+  frame.put_row(1, news_row + 2, [prompt(bout)])
+  draw_keys(edit frame, [
+    ("Arrows", "berth"),
+    ("Tab", "plank"),
+    ("Enter", "replace or fit"),
+    ("s", "salvage"),
+    ("q", "quit"),
+  ])
+
+  frame
+}
