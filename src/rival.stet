@@ -19,7 +19,10 @@ const paint_worth = 30
 const timber_worth = 30
 const joint_worth = 20
 const home_worth = 10
-const repair_worth = 90
+
+// A rotten plank has to go sooner or later, so this outweighs most of what it's worth. With much
+// less, the repair dock would waste its spare turns at the start.
+const repair_worth = 170
 
 // Up to this much is added at random to a move's worth, so that imagined contests differ.
 const whim = 30
@@ -45,7 +48,7 @@ fn originals_at(game: Game, place: game.Place) -> Int {
 // The repair dock salvages mostly to spite its rival. The other dock needs turns to fit its haul.
 fn salvage_worth(game: Game) -> Int {
   haul = originals_at(game, :heap)
-  if game.mover() is :repair { return (haul - 1) * timber_worth / 2 }
+  if game.mover() is :repair { return haul * timber_worth * 3 / 2 }
 
   waiting = originals_at(game, :rack(:rebuild))
   fitting_turns = game.turns_left(:rebuild) - 1 - waiting
