@@ -2,11 +2,14 @@
 // just happened.
 import random { Rng }
 import ./game { Deed, Game, Move, Refusal }
-import ./judges { Exhibit }
+import ./judges { Exhibit, Judge }
 import ./rival { Skill }
 import ./ship { Berth, Dock, Plank }
 
 pub data Turn { dock: Dock, deed: Deed }
+
+// Once the contest is over, the judges speak in turn, and then the result is announced.
+pub type Hearing = speaking(Judge) | announced
 
 pub type Bout {
   pub readonly game: Game,
@@ -16,6 +19,7 @@ pub type Bout {
   pub readonly history: List<Turn> = [],
   // Why the player's last try was refused, until they do something else.
   pub readonly refusal: Refusal? = none,
+  pub readonly hearing: Hearing = :speaking(:timber),
   // A position among the planks in the player's reach.
   choice: Size = 0,
   // These are kept apart, so that the rival's imagined contests say nothing about the real one.
@@ -89,4 +93,11 @@ pub fn Bout.take_rivals_turn(edit self) {
   move = rival.choose(@game, @skill, edit @rival_luck)
   deed = @game.play(move, edit @luck) catch _ { panic("the rival only chooses legal moves") }
   @history.push(Turn { dock: @player.other(), deed })
+}
+
+pub fn Bout.hear_next(edit self) {
+  require @game.is_over()
+
+  :speaking(judge) = @hearing else return
+  @hearing = if Judge.all.get(Int(judge) + 1) is some(next) { :speaking(next) } else { :announced }
 }

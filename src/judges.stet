@@ -1,7 +1,7 @@
 // The three judges' tests. A judge sees the two hulls and the original pattern, and nothing else:
 // not the racks, the moves that were made or who runs which dock.
 import ./section
-import ./ship { Dock, Hull, Pattern, berth_count }
+import ./ship { Berth, Dock, Hull, Pattern, berth_count }
 
 pub type Judge = timber | section | pattern
 
@@ -24,6 +24,16 @@ fn matching_berths(hull: Hull, pattern: Pattern) -> Size {
   }
 
   count
+}
+
+// Returns the berths whose planks make up a judge's score.
+pub fn Judge.evidence(self, hull: Hull, pattern: Pattern) -> List<Berth> {
+  berths: List<Berth> = List.filled_by(berth_count, berth => berth)
+  match self {
+    :timber => berths.filter(berth => hull[berth] is some(plank) and plank.is_original())
+    :section => section.largest(hull)
+    :pattern => berths.filter(berth => hull[berth]?.paint == pattern[berth])
+  }
 }
 
 // One number for each dock, such as a judge's scores or the votes.

@@ -46,3 +46,7 @@ test "no judge favors a dock" (first: Hull, second: Hull, pattern: Pattern, judg
   swapped = Exhibit { pattern, repaired: second, rebuilt: first }.vote(judge)
   expect swapped == vote.map(dock => dock.other())
 }
+
+test "a judge points to as many planks as they count" (hull: Hull, pattern: Pattern, judge: Judge) {
+  expect judge.evidence(hull, pattern).size == judge.score(hull, pattern)
+}

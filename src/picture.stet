@@ -103,6 +103,12 @@ pub fn mark_rot(edit picture: Frame, berth: Berth) {
   for offset in [1, 3] { picture.put(column + offset, row, "!", rot_style) }
 }
 
+// Grays out a plank that a judge doesn't count.
+pub fn mark_ignored(edit picture: Frame, berth: Berth, plank: Plank) {
+  (column, row) = corner_of(berth)
+  picture.put(column, row, plank.name().pad_start(3).pad_end(plank_width), Style { dim: true })
+}
+
 // The corners fall between the joints, so they hide none.
 pub fn mark_cursor(edit picture: Frame, berth: Berth) {
   (column, row) = corner_of(berth)
@@ -110,6 +116,11 @@ pub fn mark_cursor(edit picture: Frame, berth: Berth) {
   picture.put(column + plank_width, row - 1, "┓", cursor_style)
   picture.put(column - 1, row + 1, "┗", cursor_style)
   picture.put(column + plank_width, row + 1, "┛", cursor_style)
+}
+
+pub fn hoist_pennant(edit picture: Frame) {
+  picture.put(20, 0, " THE REAL SHIP ", Style { ..cursor_style, reverse: true })
+  picture.append(">", cursor_style)
 }
 
 // A plank that's outside a hull.

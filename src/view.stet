@@ -2,6 +2,7 @@
 import extra/term_ui as ui
 import extra/tui { Frame, Key }
 import ./bout { Bout }
+import ./verdict
 import ./yard
 
 // Long enough to see your own move before the rival's.
@@ -21,7 +22,7 @@ pub fn show(edit bout: Bout) {
     if columns < yard.width or rows < yard.height {
       ui.text("Make the window at least {yard.width} by {yard.height}, or press q to quit.")
     } else if bout.game.is_over() {
-      ui.text("The contest is over.")
+      show_hearing(edit bout)
     } else {
       show_contest(edit bout)
     }
@@ -55,4 +56,9 @@ fn show_contest(edit bout: Bout) {
   if bout.is_rivals_turn() and ui.after("rival {bout.game.turns_taken}", rival_pause) {
     bout.take_rivals_turn()
   }
+}
+
+fn show_hearing(edit bout: Bout) {
+  show_centered(verdict.screen(bout))
+  if is_confirmed() { bout.hear_next() }
 }

@@ -65,3 +65,25 @@ test "in a small window, no move can be made blind" {
   _ = player.press("q")
   expect player.session.has_quit()
 }
+
+// Plays to the end, always laying the first plank in the first berth that will take it.
+fn Player.finish(edit self) -> Text {
+  while not @bout.game.is_over() {
+    if @bout.is_players_turn() { @bout.try_move(@bout.game.legal_moves()[0]) }
+    _ = @wait()
+  }
+
+  @look()
+}
+
+test "after the last turn the judges speak one by one, and then the result is announced" {
+  var player = player_at(each(Dock.all))
+  var screen = player.finish()
+  for name in ["Dame Oakum", "Bosun Tenon", "Dr. Plumb"] {
+    expect screen.contains(name) and not screen.contains("wins")
+    screen = player.press("\r")
+  }
+
+  expect screen.count("is the real one.") == 3 and screen.contains("Your rival wins")
+  expect player.press("\r") == screen
+}

@@ -20,6 +20,11 @@ pub table published_test(judge: Judge) -> Str {
   :pattern => "most paint that matches"
 }
 
+pub table ship_title(dock: Dock) -> Str {
+  :repair  => "the repaired ship"
+  :rebuild => "the rebuilt ship"
+}
+
 fn plank_title(plank: Plank) -> Text {
   "{if plank.is_original() { "original" } else { "new" }} {plank.paint.name} {plank.name()}"
 }

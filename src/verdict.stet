@@ -1,0 +1,121 @@
+// The screen after the last turn, where each judge explains which vessel is the real one.
+import extra/tui { Frame, Run, Style }
+import ./bout { Bout, Hearing }
+import ./judges { Exhibit, Judge, Tally }
+import ./picture
+import ./ship { Dock }
+import ./words
+import ./yard
+
+const speeches_row = 12
+const speech_rows = 3
+
+table creed(judge: Judge) -> Str {
+  :timber  => "A ship is her timber, however it's stacked."
+  :section => "A ship is what has held together."
+  :pattern => "Wood comes and goes. A ship is her design."
+}
+
+fn planks(count: Size) -> Text { count.with_noun("plank", "planks") }
+
+fn section_letters(exhibit: Exhibit, dock: Dock) -> Text {
+  hull = exhibit.hull(dock)
+  berths = Judge.section.evidence(hull, exhibit.pattern)
+  berths.filter_map(berth => hull[berth]?.name()).sorted().join("")
+}
+
+fn reason_for(exhibit: Exhibit, judge: Judge, winner: Dock) -> Text {
+  scores = exhibit.scores(judge)
+  (most, fewer) = (scores.of_dock(winner), scores.of_dock(winner.other()))
+  match judge {
+    :timber => "This one has {planks(most)} from the day she was launched. The other has {fewer}."
+    :section => {
+      letters = section_letters(exhibit, winner)
+      "Wherever it lies, this one's best section has {planks(most)} ({letters}). The other's has {fewer}."
+    }
+    :pattern => "This one has the original paint on {planks(most)}. The other has it on {fewer}."
+  }
+}
+
+fn reason_to_abstain(judge: Judge, score: Size) -> Text {
+  match judge {
+    :timber => "Each has {planks(score)} from the day she was launched, so I can't tell them apart."
+    :section => "The best section in each has {planks(score)}, so neither has the better claim."
+    :pattern => "Each has the original paint on {planks(score)}, so they're equally like her."
+  }
+}
+
+data Speech { finding: Text, reason: Text }
+
+fn speech(exhibit: Exhibit, judge: Judge) -> Speech {
+  winner = exhibit.vote(judge) else {
+    reason = reason_to_abstain(judge, exhibit.scores(judge).repair)
+    return Speech { finding: "I abstain.", reason: "{creed(judge)} {reason}" }
+  }
+
+  Speech {
+    finding: "{words.ship_title(winner)} is the real one.",
+    reason: "{creed(judge)} {reason_for(exhibit, judge, winner)}",
+  }
+}
+
+fn result_text(votes: Tally, player: Dock) -> Text {
+  winner = votes.leader()
+    else return "It's a draw, {votes.repair} to {votes.rebuild}. The harbor will argue about it for years."
+
+  who = if winner == player { "You win" } else { "Your rival wins" }
+  count = "{votes.of_dock(winner)} to {votes.of_dock(winner.other())}"
+  "{who}, {count}. The old name goes to {words.ship_title(winner)}."
+}
+
+// While a judge speaks, the planks that they don't count are grayed out.
+fn vessel(exhibit: Exhibit, dock: Dock, hearing: Hearing) -> Frame {
+  hull = exhibit.hull(dock)
+  var frame = picture.ship_picture(hull, exhibit.pattern)
+  if hearing is :speaking(judge) {
+    counted = judge.evidence(hull, exhibit.pattern)
+    for berth, held in hull {
+      if held is some(plank) and not counted.has(berth) {
+        picture.mark_ignored(edit frame, berth, plank)
+      }
+    }
+  } else if exhibit.votes().leader() == dock {
+    picture.hoist_pennant(edit frame)
+  }
+
+  frame
+}
+
+fn draw_speech(edit frame: Frame, exhibit: Exhibit, judge: Judge) {
+  row = speeches_row + speech_rows * Int(judge)
+  said = speech(exhibit, judge)
+  frame.put(1, row, "{words.judge_name(judge)}: ", yard.accent)
+  frame.append(said.finding, yard.bold)
+  for index, line in tui.wrap([Run { text: said.reason }], yard.width - 4) {
+    frame.put_row(3, row + 1 + index, line)
+  }
+}
+
+pub fn screen(bout: Bout) -> Frame {
+  exhibit = bout.game.exhibit()
+  var frame = Frame.new((yard.width, yard.height))
+  yard.draw_title(edit frame, "The hearing")
+  for dock in Dock.all {
+    yard.draw_dock(edit frame, dock, bout.player, vessel(exhibit, dock, bout.hearing))
+  }
+
+  for judge in Judge.all {
+    draw_speech(edit frame, exhibit, judge)
+    if bout.hearing == :speaking(judge) { break }
+  }
+
+  if bout.hearing is :announced {
+    style = Style { ..yard.accent, reverse: true }
+    frame.put(1, yard.height - 2, " {result_text(exhibit.votes(), bout.player)} ", style)
+    yard.draw_keys(edit frame, [("q", "quit")])
+  } else {
+    yard.draw_keys(edit frame, [("Enter", "go on"), ("q", "quit")])
+  }
+
+  frame
+}
