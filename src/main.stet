@@ -6,21 +6,27 @@ import io
 import screen_io { ScreenIo }
 import terminal
 import extra/term_ui as ui
-import ./bout { Bout }
+import ./app { App }
 import ./view
 
 // Plays Which Is the Real Ship, a plank-swapping contest between two shipyards.
-data Options is cli.Cli {}
+data Options {
+  seed: u64?,  // deal the same ships, timber and rot each time
+}
+
+Options is cli.Cli { seed as "--seed N" }
 
 // How long the program has to finish after a signal such as SIGTERM.
 const time_to_stop = 5s
 
 // Takes over the terminal, runs the view until it ends, and then puts the terminal back.
-fn run_on_screen(edit bout: Bout) -> ui.Ending {
+fn run_on_screen(edit app: App) -> ui.Ending {
   (ending, received) = terminal.full_screen(time_to_stop, screen => with ScreenIo = screen.io() {
-    ui.run(edit bout, (edit draft, edit provider) => with ui.View = edit provider {
-      view.show(edit draft)
-    })
+    ui.run(
+      edit app,
+      ui.Options { uses_mouse: false },
+      (edit draft, edit provider) => with ui.View = edit provider { view.show(edit draft) },
+    )
   })
 
   // If a signal stopped the program, it exits by that signal once main has returned.
@@ -29,9 +35,9 @@ fn run_on_screen(edit bout: Bout) -> ui.Ending {
 }
 
 fn main() -> u8 {
-  _ = cli.read<Options>("realship") catch e { return cli.report(e) }
-  var bout = Bout.new(Random.bytes(8).load_le64(0), :rebuild, :journeyman)
-  ending = run_on_screen(edit bout) catch e {
+  options = cli.read<Options>("realship") catch e { return cli.report(e) }
+  var app = App.new(options.seed else Random.bytes(8).load_le64(0))
+  ending = run_on_screen(edit app) catch e {
     return io.report(1, "realship: can't use the terminal: {e}")
   }
 

@@ -112,7 +112,7 @@ pub fn screen(bout: Bout) -> Frame {
   if bout.hearing is :announced {
     style = Style { ..yard.accent, reverse: true }
     frame.put(1, yard.height - 2, " {result_text(exhibit.votes(), bout.player)} ", style)
-    yard.draw_keys(edit frame, [("q", "quit")])
+    yard.draw_keys(edit frame, [("n", "new contest"), ("q", "quit")])
   } else {
     yard.draw_keys(edit frame, [("Enter", "go on"), ("q", "quit")])
   }

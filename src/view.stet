@@ -1,7 +1,9 @@
 // Which screen is shown, and what each key does.
 import extra/term_ui as ui
 import extra/tui { Frame, Key }
+import ./app { App }
 import ./bout { Bout }
+import ./pages
 import ./verdict
 import ./yard
 
@@ -17,14 +19,15 @@ const directions = [
   Direction { arrow: :right, letter: 'l', across: 1, down: 0 },
 ]
 
-pub fn show(edit bout: Bout) {
+pub fn show(edit app: App) {
   ui.with_size((columns, rows) => {
     if columns < yard.width or rows < yard.height {
       ui.text("Make the window at least {yard.width} by {yard.height}, or press q to quit.")
-    } else if bout.game.is_over() {
-      show_hearing(edit bout)
+    } else if app.is_showing_rules {
+      show_rules(edit app)
     } else {
-      show_contest(edit bout)
+      show_current(edit app)
+      if ui.is_pressed(:char('?')) { app.is_showing_rules = true }
     }
   })
 
@@ -40,6 +43,28 @@ fn show_centered(screen: Frame) {
 }
 
 fn is_confirmed() -> Bool { ui.is_pressed(:enter) or ui.is_pressed(:char(' ')) }
+
+fn show_rules(edit app: App) {
+  show_centered(pages.rules())
+  if is_confirmed() or ui.is_pressed(:escape) or ui.is_pressed(:char('?')) {
+    app.is_showing_rules = false
+  }
+}
+
+fn show_current(edit app: App) {
+  edit current = app.bout else return show_title(edit app)
+  if not current.game.is_over() { return show_contest(edit current) }
+
+  show_hearing(edit current)
+  if current.hearing is :announced and ui.is_pressed(:char('n')) { app.bout = none }
+}
+
+fn show_title(edit app: App) {
+  show_centered(pages.title(app.skill))
+  if ui.is_pressed(:char('1')) { app.start(:repair) }
+  if ui.is_pressed(:char('2')) { app.start(:rebuild) }
+  if ui.is_pressed(:tab) { app.choose_next_skill() }
+}
 
 fn show_contest(edit bout: Bout) {
   show_centered(yard.screen(bout))

@@ -1,12 +1,19 @@
+import random
 import ./ship { Dock }
 
 // The program, with no terminal.
-type Player { bout: Bout, session: ui.Session = ui.Session.new((80, 24)) }
+type Player { app: App, session: ui.Session = ui.Session.new((80, 24)) }
 
-fn player_at(dock: Dock) -> Player { Player { bout: Bout.new(1, dock, :apprentice) } }
+fn player_at(dock: Dock) -> Player {
+  var app = App.new(1)
+  app.bout = Bout.new(1, dock, :apprentice)
+  Player { app }
+}
+
+fn Player.bout(self) -> Bout { @app.bout else panic("no contest is on") }
 
 fn Player.look(edit self) -> Text {
-  frame = @session.render((edit provider) => with ui.View = edit provider { show(edit @bout) })
+  frame = @session.render((edit provider) => with ui.View = edit provider { show(edit @app) })
   frame.text()
 }
 
@@ -41,8 +48,8 @@ test "the rival answers after a pause, and keys can't take its turn" {
   var player = player_at(:repair)
   screen = player.press(each("\r", " ") + "\rs\r")
   expect screen.contains("You replaced original white L") and screen.contains("Heap %L")
-  expect screen.contains("thinking") and player.bout.game.turns_taken == 1
-  expect player.wait().contains("Round 2 of 14") and player.bout.history[1].dock is :rebuild
+  expect screen.contains("thinking") and player.bout().game.turns_taken == 1
+  expect player.wait().contains("Round 2 of 14") and player.bout().history[1].dock is :rebuild
 }
 
 test "a plank is salvaged and then fitted" {
@@ -61,15 +68,18 @@ test "a refusal is explained" {
 test "in a small window, no move can be made blind" {
   var player = player_at(:repair)
   player.session.resize(each((79, 24), (80, 23)))
-  expect player.press("\r").contains("at least 80 by 24") and player.bout.game.turns_taken == 0
+  expect player.press("\r").contains("at least 80 by 24") and player.bout().game.turns_taken == 0
   _ = player.press("q")
   expect player.session.has_quit()
 }
 
 // Plays to the end, always laying the first plank in the first berth that will take it.
 fn Player.finish(edit self) -> Text {
-  while not @bout.game.is_over() {
-    if @bout.is_players_turn() { @bout.try_move(@bout.game.legal_moves()[0]) }
+  while not @bout().game.is_over() {
+    if edit @app.bout is some(current) and current.is_players_turn() {
+      current.try_move(current.game.legal_moves()[0])
+    }
+
     _ = @wait()
   }
 
@@ -86,4 +96,39 @@ test "after the last turn the judges speak one by one, and then the result is an
 
   expect screen.count("is the real one.") == 3 and screen.contains("Your rival wins")
   expect player.press("\r") == screen
+}
+
+test "the title screen chooses the dock and the rival" {
+  var player = Player { app: App.new(1) }
+  expect player.look().contains("[journeyman]") and player.press("\t").contains("[master]")
+  expect player.press("\t").contains("[apprentice]")
+  (key, title) = each(("1", "REPAIR DOCK (you)"), ("2", "REBUILDING DOCK (you)"))
+  expect player.press(key).contains(title) and player.bout().skill is :apprentice
+}
+
+test "the contest waits while the rules are read" {
+  var player = player_at(:rebuild)
+  before = player.look()
+  expect player.press("?").contains("Each dock has 14 turns")
+  _ = player.wait()
+  expect player.press(each("\r", "?")) == before
+}
+
+test "n starts a contest with another ship, but only after the result" {
+  var player = Player { app: App.new(1) }
+  _ = player.press("\t\t1n")
+  first = player.bout().game.pattern
+  _ = player.finish()
+  expect player.press("n").contains("The hearing")
+  expect player.press("\r\r\rn1").contains("Round 1 of 14") and player.bout().game.pattern != first
+}
+
+test "no keys can break the screen" (seed: u64) {
+  var player = Player { app: App.new(seed) }, rng = random.new(seed)
+  _ = player.press("\t\t")
+  keys = ["\r", "\r", "\r", "\t", "\x1b[Z", "s", "h", "j", "k", "l", "?", "1", "2", "n"]
+  for _ in 0..40 {
+    for _ in 0..4 { player.session.send_keys(keys[rng.below(keys.size)]) }
+    expect player.wait().contains("q quit")
+  }
 }

@@ -139,6 +139,7 @@ pub fn screen(bout: Bout) -> Frame {
     ("Tab", "plank"),
     ("Enter", "replace or fit"),
     ("s", "salvage"),
+    ("?", "rules"),
     ("q", "quit"),
   ])
 

@@ -1,0 +1,83 @@
+// The title screen and the rules.
+import arrays
+import extra/tui { Frame, Style }
+import ./game
+import ./picture
+import ./rival { Skill }
+import ./rot
+import ./ship { Paint, Pattern }
+import ./yard
+
+const story = """
+  An old ship is being repaired in one dock. In the next, someone is putting her
+  discarded planks back together. Soon there will be two ships, and only one
+  name. Three judges will decide, and they don't agree on what a ship is.
+  """
+
+const title_pattern: Pattern = arrays.filled_by(berth => Paint.all[berth * 2 % 7 % Paint.all.size])
+
+pub fn title(chosen: Skill) -> Frame {
+  var frame = Frame.new((yard.width, yard.height))
+  yard.draw_title(edit frame, "")
+  frame.put_frame(21, 2, picture.ship_picture(ship.original_hull(title_pattern), title_pattern))
+  for index, line in story.lines() { frame.put(1, 12 + index, line, Style {}) }
+
+  frame.put(3, 16, "1    ", yard.accent)
+  frame.append("Run the repair dock. You choose which planks to give up.", Style {})
+  frame.put(3, 17, "2    ", yard.accent)
+  frame.append("Run the rebuilding dock. You make a ship from the leavings.", Style {})
+  frame.put(3, 19, "Tab  ", yard.accent)
+  frame.append("Your rival: ", Style {})
+  for skill in Skill.all {
+    if skill == chosen {
+      frame.append("[{skill.name}]", yard.bold)
+    } else {
+      frame.append(" {skill.name} ", yard.muted)
+    }
+  }
+
+  yard.draw_keys(edit frame, [("?", "rules"), ("q", "quit")])
+  frame
+}
+
+// Each line has a heading, which may be empty, and then its text.
+fn rule_lines() -> List<(Text, Text)> {
+  [
+    ("", "Each dock has {game.rounds} turns, and makes one move in each:"),
+    ("Replace", "Swap a plank in your hull for a new one from the mill."),
+    ("Salvage", "Haul the whole heap to your rack."),
+    ("Fit", "Lay a plank from your rack in any berth, or one from the mill"),
+    ("", "in an empty berth. Whatever leaves a hull goes on the heap."),
+    ("", ""),
+    ("Rot", "The repair dock must replace {rot.quota} rotten planks, and {rot.showing} show at"),
+    ("", "a time. Its other turns are spare, to use when it likes."),
+    ("", ""),
+    ("Dame Oakum", "counts the original planks in each hull."),
+    ("Bosun Tenon", "counts the planks in each hull's largest section, wherever it"),
+    ("", "lies. Planks are joined if they touched on the original ship"),
+    ("", "and touch now, on any side."),
+    ("Dr. Plumb", "counts the berths whose paint matches the original ship's."),
+    ("", "Each votes for the higher count, or abstains. Most votes wins."),
+    ("", ""),
+    ("##A##  # 7 #", "An original plank has a letter, and a new one has a number."),
+    ("#!A!#  # 7 x", "A rotten plank, and one with the wrong paint for its berth."),
+    (" #a#    ═ ─", "An empty berth and its paint, and joints (═ in the largest)."),
+  ]
+}
+
+pub fn rules() -> Frame {
+  var frame = Frame.new((yard.width, yard.height))
+  yard.draw_title(edit frame, "The rules")
+  for index, (heading, text) in rule_lines() {
+    frame.put(1, 2 + index, heading, yard.bold)
+    frame.put(15, 2 + index, text, Style {})
+  }
+
+  yard.draw_keys(edit frame, [("Enter", "back"), ("q", "quit")])
+  frame
+}
+
+test "the pages fit on the screen" {
+  expect story.lines().all(line => line.size < yard.width)
+  expect rule_lines().all(((_, text)) => rules().text().contains(text))
+}
