@@ -2,6 +2,7 @@
 import sockets { FakeSignals }
 import system { FakeEnv, FakeLog, FakeStdin, FakeStdout }
 import unix { FakeTerminal }
+import ./words
 
 with Env = FakeEnv.new(),
   Log = FakeLog.new(),
@@ -34,4 +35,15 @@ test "the terminal is put back after SIGTERM" {
 test "it says so if there's no terminal" {
   Terminal.attached = false
   expect main() == 1 and Log.lines.any(line => line.contains("can't use the terminal"))
+}
+
+test "--seed decides the deal" {
+  run_as_written()
+  Env.arguments = ["--seed", "5"]
+  Stdin.after(1s, "1")
+  Stdin.after(2s, "q")
+  var app = App.new(5)
+  app.start(:repair)
+  deed = app.bout?.preview()?.deed else panic("the first move can be previewed")
+  expect main() == 0 and Stdout.out.contains(words.deed_text(deed, is_done: false))
 }

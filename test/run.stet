@@ -1,6 +1,5 @@
-// Types into the built program, PROGRAM, on a terminal of its own, and checks what it draws.
-//
-// Keep this to starting, a key or two and quitting. Test whole screens with a ui.Session.
+// Plays a whole contest against the strongest rival, by typing into the built program, PROGRAM, on
+// a terminal of its own.
 import exec
 import net
 import settings
@@ -9,7 +8,7 @@ import extra/tui
 
 // Plays the program's output on `screen`, which is a terminal emulator, until that shows `text`.
 fn wait_for(terminal: net.Conn, edit screen: tui.Pane, text: Str) {
-  while not screen.frame(0).text().contains(text) {
+  while screen.is_updating() or not screen.frame(0).text().contains(text) {
     output = tasks.limit_waits(10s, () => terminal.next()) catch _ { none }
     _ = screen.push(output else panic("it didn't show {text}, but {screen.frame(0).text()}"))
   }
@@ -28,7 +27,27 @@ fn main() {
   :started(child) = exec.start(program, options) else panic("it didn't start")
   terminal = Exec.stream(child, :input) else panic("it has no terminal")
   var screen = tui.Pane.new(80, 24, 0)
-  wait_for(terminal, edit screen, "|__|")
+  wait_for(terminal, edit screen, "Run the repair dock")
+  terminal.add("\t".bytes)
+  wait_for(terminal, edit screen, "[master]")
+  terminal.add("2".bytes)
+
+  // Lay one new plank after another, along the top row and then in its last berth.
+  for round in 1..=14 {
+    wait_for(terminal, edit screen, "Round {round} of 14")
+    wait_for(terminal, edit screen, "Enter to")
+    terminal.add("\rl".bytes)
+  }
+
+  // With no original plank, this dock loses these two judges whatever the deal.
+  for judge in ["Dame Oakum", "Bosun Tenon"] {
+    wait_for(terminal, edit screen, "{judge}: the repaired ship is the real one.")
+    terminal.add("\r".bytes)
+  }
+
+  wait_for(terminal, edit screen, "Dr. Plumb: ")
+  terminal.add("\r".bytes)
+  wait_for(terminal, edit screen, "Your rival wins")
   terminal.add("q".bytes)
 
   // Read to the end, since it can't end while the terminal's buffer is full.
