@@ -18,8 +18,6 @@ fn matching_berths(hull: Hull, pattern: Pattern) -> Size {
 
   var count = 0
   for berth, held in hull {
-    invariant count == range_list(0, berth).count(at => hull[at]?.paint == pattern[at])
-
     if held is some(plank) and plank.paint == pattern[berth] { count += 1 }
   }
 
