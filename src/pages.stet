@@ -1,11 +1,10 @@
 // The title screen and the rules.
-import arrays
 import extra/tui { Frame, Style }
 import ./game
 import ./picture
 import ./rival { Skill }
 import ./rot
-import ./ship { Paint, Pattern }
+import ./ship { Pattern }
 import ./yard
 
 const story = """
@@ -14,7 +13,23 @@ const story = """
   name. Three judges will decide, and they don't agree on what a ship is.
   """
 
-const title_pattern: Pattern = arrays.filled_by(berth => Paint.all[berth * 2 % 7 % Paint.all.size])
+const title_pattern: Pattern = [
+  :red,
+  :gold,
+  :white,
+  :gold,
+  :red,
+  :blue,
+  :green,
+  :white,
+  :green,
+  :blue,
+  :red,
+  :gold,
+  :blue,
+  :gold,
+  :red,
+]
 
 pub fn title(chosen: Skill) -> Frame {
   var frame = Frame.new((yard.width, yard.height))

@@ -1,5 +1,4 @@
 // Planks, and the hull that they're set in.
-import arrays
 import random { Rng }
 
 pub const columns = 5
@@ -39,7 +38,8 @@ pub type Pattern = [Paint; berth_count]
 
 // Each paint is used equally often.
 pub fn random_pattern(edit rng: Rng) -> Pattern {
-  var pattern: Pattern = arrays.filled_by(berth => Paint.all[berth % Paint.all.size])
+  var pattern: Pattern = [Paint.red; berth_count]
+  for berth in 0..berth_count { pattern[berth] = Paint.all[berth % Paint.all.size] }
   rng.shuffle(edit pattern)
   pattern
 }
@@ -63,7 +63,9 @@ pub type Hull = [Plank?; berth_count]
 pub const empty_hull: Hull = [none; berth_count]
 
 pub fn original_hull(pattern: Pattern) -> Hull {
-  arrays.filled_by(berth => some(Plank { id: berth, paint: pattern[berth] }))
+  var hull = empty_hull
+  for berth, paint in pattern { hull[berth] = Plank { id: berth, paint } }
+  hull
 }
 
 // The old ship is repaired in one dock, and its discarded planks are rebuilt in the other.
