@@ -124,6 +124,7 @@ test "n starts a contest with another ship, but only after the result" {
 }
 
 test "no keys can break the screen" (seed: u64) {
+  set_time_limit(120s)
   var player = Player { app: App.new(seed) }, rng = random.new(seed)
   _ = player.press("\t\t")
   keys = ["\r", "\r", "\r", "\t", "\x1b[Z", "s", "h", "j", "k", "l", "?", "1", "2", "n"]
