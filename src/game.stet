@@ -64,14 +64,23 @@ pub fn Game.new(edit rng: Rng) -> Game {
 
 fn random_paint(edit rng: Rng) -> Paint { Paint.all[rng.below(Paint.all.size)] }
 
-pub fn Game.is_over(self) -> Bool { @turns_taken == 2 * rounds }
+pub fn Game.is_over(self) -> Bool {
+  claim result == every dock: Dock { @turns_left(dock) == 0 }
+
+  @turns_taken == 2 * rounds
+}
 
 pub fn Game.mover(self) -> Dock {
+  // The repair dock moves whenever the docks have had as many turns as each other.
+  claim (result is :repair) == (@turns_left(:repair) == @turns_left(:rebuild))
+
   if @turns_taken % 2 == 0 { :repair } else { :rebuild }
 }
 
 // How many turns a dock has left, including one that it's about to take.
 pub fn Game.turns_left(self, dock: Dock) -> Int {
+  claim result == rounds - if dock is :repair { (@turns_taken + 1) / 2 } else { @turns_taken / 2 }
+
   (2 * rounds - @turns_taken + if dock is :rebuild { 1 } else { 0 }) / 2
 }
 
@@ -129,8 +138,45 @@ pub fn Game.exhibit(self) -> Exhibit {
   Exhibit { pattern: @pattern, repaired: @hull(:repair), rebuilt: @hull(:rebuild) }
 }
 
+// Whether there's a plank for this move: one on the heap to salvage, or one in the dock's reach.
+spec fn Game.has_timber_for(self, dock: Dock, move: Move) -> Bool {
+  match move {
+    :salvage => @places.has(:heap)
+    :lay(id, _) => id < @places.size and (@places[id] is :mill or @places[id] == :rack(dock))
+  }
+}
+
+// The rules of a move, one dock at a time. This shares no helper with `refusal`, which it checks.
+pub spec fn Game.allows(self, move: Move) -> Bool {
+  rounds_left = rounds - @turns_taken / 2
+  if rounds_left == 0 { return false }
+
+  // The rot is no concern of the rebuilding dock's.
+  if @turns_taken % 2 == 1 { return @has_timber_for(:rebuild, move) }
+
+  if move is :lay(id, berth) and @rot.rotten.has(berth) {
+    id < @places.size and @places[id] is :mill
+  } else {
+    @rot.owed < rounds_left and @has_timber_for(:repair, move)
+  }
+}
+
 // Returns why the mover can't make this move, or none if they can.
 pub fn Game.refusal(self, move: Move) -> Refusal? {
+  // **Every legal move is accepted,** and no other.
+  claim (result is none) == @allows(move)
+
+  // **The reason is true.**
+  claim if result is some(reason) {
+    match reason {
+      :game_over => @turns_taken == 2 * rounds
+      :empty_heap => move is :salvage and not @places.has(:heap)
+      :out_of_reach => move is :lay(_, _) and not @has_timber_for(@mover(), move)
+      :must_repair => @mover() is :repair and @rot.owed > 0 and @rot.owed == @turns_left(:repair)
+      :needs_new_timber => @mover() is :repair and move is :lay(_, berth) and @rot.rotten.has(berth)
+    }
+  }
+
   if @is_over() { return :game_over }
   is_on_rot = move is :lay(_, berth) and @is_rotten(@mover(), berth)
   if @mover() is :repair and @spare_turns() == 0 and not is_on_rot { return :must_repair }
@@ -154,6 +200,7 @@ spec fn place_after(move: Move, mover: Dock, id: Int, place: Place) -> Place {
 // Takes the mover's turn, or fails with a Refusal.
 pub fn Game.play(edit self, move: Move, edit rng: Rng) -> Deed {
   claim fails == ((old self).refusal(move) is not none)
+  claim succeeds == (old self).allows(move)
 
   // **A refusal costs nothing.**
   claim if fails { identical(self, old self) and identical(rng, old rng) }
@@ -234,11 +281,42 @@ pub proof fn there_is_always_a_move(game: Game) {
 }
 
 pub fn Game.legal_moves(self) -> List<Move> {
-  var moves: List<Move> = [:salvage]
-  for plank in @planks_in_reach(@mover()) {
-    for berth in 0..berth_count { moves.push(:lay(plank.id, berth)) }
+  claim every move in result { @allows(move) }
+  claim every move: Move {
+    if @allows(move) { result.has(move) }
+  }
+
+  var moves = moves_with(@planks_in_reach(@mover()))
+  prove every move: Move {
+    if @has_timber_for(@mover(), move) { moves.has(move) }
   }
 
   moves.retain(move => @refusal(move) is none)
+  moves
+}
+
+// Returns a salvage, and each way to lay one of these planks, whether or not it's legal.
+fn moves_with(planks: [Plank]) -> List<Move> {
+  claim result.has(:salvage)
+  claim every plank in planks {
+    every berth: Berth { result.has(:lay(plank.id, berth)) }
+  }
+
+  var moves: List<Move> = [:salvage]
+  for at, plank in planks {
+    invariant moves.has(:salvage)
+    invariant every done in planks[..at] {
+      every berth: Berth { moves.has(:lay(done.id, berth)) }
+    }
+
+    spec before = moves
+    for berth in 0..berth_count {
+      invariant every move in before { moves.has(move) }
+      invariant every earlier in 0..berth { moves.has(:lay(plank.id, earlier)) }
+
+      moves.push(:lay(plank.id, berth))
+    }
+  }
+
   moves
 }

@@ -64,6 +64,19 @@ test "a salvaged plank can't stand in for new timber" {
   expect game.play(:lay(berth, game.rot.rotten[0]), edit rng) fails :needs_new_timber
 }
 
+test "the rebuilding dock can fit a salvaged plank in a berth that's rotten in the other dock" {
+  var rng = random.new(1), game = Game.new(edit rng)
+  plank = game.plank(game.rot.rotten[0])
+  _ = game.play(:lay(game.first_at_mill(), game.rot.rotten[0]), edit rng)
+  _ = game.play(:salvage, edit rng)
+  _ = game.play(:lay(game.first_at_mill(), game.rot.rotten[0]), edit rng)
+
+  berth = game.rot.rotten[each(0..rot.showing)]
+  rotten = game.rot.rotten
+  expect game.play(:lay(plank.id, berth), edit rng) == :fitted(plank, none)
+  expect game.hull(:rebuild)[berth] == plank and game.rot.rotten == rotten
+}
+
 test "after three spare turns, the repair dock can only replace a rotten plank" {
   var rng = random.new(1), game = Game.new(edit rng)
   var berth: Berth = 0

@@ -72,6 +72,8 @@ pub fn original_hull(pattern: Pattern) -> Hull {
 pub type Dock = repair | rebuild
 
 pub fn Dock.other(self) -> Dock {
+  claim result != self
+
   if self is :repair { :rebuild } else { :repair }
 }
 
