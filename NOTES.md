@@ -24,7 +24,8 @@
   section, and doesn't bridge a gap in one.
 - Nobody can pass, and a plank in a hull can't be moved to another berth except by way of the heap.
 - Only a plank that has been in the repair dock's hull from the start can rot. Each time a rotten
-  one is replaced, another rots, and once 11 are replaced the rest are left alone.
+  one is replaced, another rots if any such plank is left, and once 11 are replaced the rest are
+  left alone.
 - The mill saws a plank of a random paint whenever one is taken, and both docks share it.
 - The repair dock moves first in each round. The contest waits while the rules are open, or while
   the window is too small.

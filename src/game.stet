@@ -22,7 +22,13 @@ pub type Game {
   places: List<Place>,
 }
   claim @paints.size == @places.size and @turns_taken <= 2 * rounds
-  claim @places.has(:mill)
+  claim @places.has(:mill) and @places.count(place => place is :mill) == mill_stock
+  // An original plank has the paint that the pattern shows for it.
+  claim @paints.size >= berth_count and every id in 0..berth_count { @paints[id] == @pattern[id] }
+  // **Only an original plank rots,** and only in the berth that it began in.
+  claim every berth: Berth {
+    if @rot.threatens(berth) { @places[berth] == :hull(:repair, berth) }
+  }
   // **The repair gets done.** The repair dock always has enough turns left for what it owes.
   claim @rot.owed <= (2 * rounds - @turns_taken) / 2
   claim @rot.owed == 0 or @rot.untouched() >= berth_count - (@turns_taken + 1) / 2
@@ -51,6 +57,13 @@ pub table Refusal  | message: Str {
 }
 
 pub fn Game.new(edit rng: Rng) -> Game {
+  // **The deal.** The whole ship is in the repair dock, and the only other planks are at the mill.
+  claim result.turns_taken == 0 and result.rot.owed == rot.quota
+  claim result.places.size == berth_count + mill_stock
+  claim every id in 0..result.places.size {
+    result.places[id] == if id < berth_count { :hull(:repair, id) } else { :mill }
+  }
+
   pattern = ship.random_pattern(edit rng)
   var paints = List.filled_by(berth_count, berth => pattern[berth])
   var places = List.filled_by(berth_count, berth => Place.hull(:repair, berth))
@@ -222,6 +235,16 @@ pub fn Game.play(edit self, move: Move, edit rng: Rng) -> Deed {
       or not (is_in(@places[id], (old self).mover().other())
         or is_in((old @places)[id], (old self).mover().other()))
   }
+
+  // **Only a repair counts as one,** and the other dock's moves leave the rot alone.
+  claim if succeeds {
+    is_repair =
+      (old self).mover() is :repair and move is :lay(_, berth) and (old @rot).rotten.has(berth)
+    @rot.owed == old @rot.owed - if is_repair { 1 } else { 0 }
+      and (is_repair or @rot.rotten == old @rot.rotten)
+  }
+
+  claim (old self).mover() is :repair or identical(@rot, old @rot)
 
   if @refusal(move) is some(reason) { fail reason }
   match move {

@@ -13,9 +13,14 @@ pub type Rot {
   sound: List<Berth>,
 }
   claim (@owed > 0) == (@rotten.size > 0)
+  claim @rotten.all_distinct(berth => berth) and @sound.all_distinct(berth => berth)
+  claim every berth in @rotten { not @sound.has(berth) }
+  // Fewer show only when there's no plank left that could rot.
+  claim @rotten.size <= showing and (@owed == 0 or @rotten.size == showing or @sound.is_empty())
 
 pub fn Rot.new(edit rng: Rng) -> Rot {
   claim result.owed == quota and result.untouched() == berth_count
+  claim result.rotten.size == showing
 
   var berths: List<Berth> = List.filled_by(berth_count, berth => berth)
   rng.shuffle(edit berths)
@@ -25,11 +30,24 @@ pub fn Rot.new(edit rng: Rng) -> Rot {
 // How many planks have been in their berths from the start.
 pub spec fn Rot.untouched(self) -> Int { @rotten.size + @sound.size }
 
+// Whether the plank in this berth is rotten, or could yet be.
+pub spec fn Rot.threatens(self, berth: Berth) -> Bool { @rotten.has(berth) or @sound.has(berth) }
+
 // Records that the plank in this berth was taken out. Once the quota is met, the rot stops.
 pub fn Rot.take_out(edit self, berth: Berth, edit rng: Rng) {
   proved require @owed == 0 or @untouched() > 1
   claim @owed == old @owed - if (old @rotten).has(berth) { 1 } else { 0 }
   claim @owed == 0 or @untouched() >= (old self).untouched() - 1
+
+  // A berth that has been worked on never rots.
+  claim not @threatens(berth)
+  claim every other: Berth {
+    if @threatens(other) { (old self).threatens(other) }
+  }
+
+  // Rot stays where it is until it's cut out, and spreads only then.
+  claim every other in old @rotten { other == berth or @owed == 0 or @rotten.has(other) }
+  claim (old @rotten).has(berth) or @rotten == old @rotten
 
   if @rotten.find(berth) is some(at) {
     _ = @rotten.remove(at)
@@ -65,4 +83,13 @@ test "taking out a sound plank isn't counted, and its berth never rots" (seed: u
     expect not rot.rotten.has(berth)
     rot.take_out(rot.rotten[0], edit rng)
   }
+}
+
+test "fewer planks show only once none is left that could rot" (seed: u32) {
+  var rng = random.new(seed), rot = Rot.new(edit rng)
+  for _ in 0..3 { rot.take_out(rot.sound[0], edit rng) }
+  for _ in 0..9 { rot.take_out(rot.rotten[0], edit rng) }
+  expect rot.owed == 2 and rot.rotten.size == 3 and rot.sound.is_empty()
+  rot.take_out(rot.rotten[0], edit rng)
+  expect rot.owed == 1 and rot.rotten.size == 2
 }
