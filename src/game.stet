@@ -108,6 +108,9 @@ pub fn Game.plank(self, id: Size) -> Plank { Plank { id, paint: @paints[id] } }
 
 // Original planks come first.
 pub fn Game.planks_at(self, place: Place) -> List<Plank> {
+  // No plank is listed twice.
+  claim result.size == @places.count(found => found == place)
+  claim every later in 1..result.size { result[later - 1].id < result[later].id }
   claim every plank in result {
     plank.id < @places.size and @places[plank.id] == place and plank.paint == @paints[plank.id]
   }
@@ -210,6 +213,18 @@ spec fn place_after(move: Move, mover: Dock, id: Int, place: Place) -> Place {
   }
 }
 
+// Whether a deed is a true account of making this move now.
+pub spec fn Game.is_account_of(self, move: Move, deed: Deed) -> Bool {
+  :lay(id, berth) = move else return deed is :salvaged(haul) and haul == @planks_at(:heap)
+  held = @hull(@mover())[berth]
+  is_swap_for_new = @places[id] is :mill and held is not none
+  match deed {
+    :replaced(laid, ousted) => is_swap_for_new and laid == @plank(id) and held == ousted
+    :fitted(laid, ousted) => not is_swap_for_new and laid == @plank(id) and held == ousted
+    :salvaged(_) => false
+  }
+}
+
 // Takes the mover's turn, or fails with a Refusal.
 pub fn Game.play(edit self, move: Move, edit rng: Rng) -> Deed {
   claim fails == ((old self).refusal(move) is not none)
@@ -228,6 +243,9 @@ pub fn Game.play(edit self, move: Move, edit rng: Rng) -> Deed {
       @places[id] == place_after(move, (old self).mover(), id, (old @places)[id])
     }
   }
+
+  // The move is reported as it happened.
+  claim if succeeds { (old self).is_account_of(move, result) }
 
   // **Hands off.** Nothing enters or leaves the other dock's hull or rack.
   claim every id in 0..(old @places).size {
