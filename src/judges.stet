@@ -26,6 +26,14 @@ fn matching_berths(hull: Hull, pattern: Pattern) -> Size {
 
 // Returns the berths whose planks make up a judge's score.
 pub fn Judge.evidence(self, hull: Hull, pattern: Pattern) -> List<Berth> {
+  claim every berth: Berth {
+    result.has(berth) == match self {
+      :timber => hull[berth] is some(plank) and plank.id < berth_count
+      :section => section.largest(hull).has(berth)
+      :pattern => hull[berth] is some(plank) and plank.paint == pattern[berth]
+    }
+  }
+
   berths: List<Berth> = List.filled_by(berth_count, berth => berth)
   match self {
     :timber => berths.filter(berth => hull[berth] is some(plank) and plank.is_original())
@@ -58,6 +66,8 @@ pub fn Exhibit.hull(self, dock: Dock) -> Hull {
 }
 
 pub fn Exhibit.scores(self, judge: Judge) -> Tally {
+  claim every dock: Dock { result.of_dock(dock) == judge.score(@hull(dock), @pattern) }
+
   Tally { repair: judge.score(@repaired, @pattern), rebuild: judge.score(@rebuilt, @pattern) }
 }
 

@@ -9,7 +9,25 @@ pub fn is_joint(hull: Hull, a: Berth, b: Berth) -> Bool {
     and ship.were_neighbors(first, second)
 }
 
+// One is just above the other, or they're next to each other in one row.
+spec fn are_adjacent(a: Int, b: Int) -> Bool {
+  (a - b).abs() == ship.columns or ((a - b).abs() == 1 and a / ship.columns == b / ship.columns)
+}
+
+// **Only old neighbors are joined,** and they always are when they touch. The other claims here
+// take `is_joint` as given, so this one uses none of its helpers.
+pub proof fn joints_are_old_neighbors(hull: Hull, a: Berth, b: Berth) {
+  claim is_joint(hull, a, b)
+    == (are_adjacent(a, b)
+      and hull[a] is some(first)
+      and hull[b] is some(second)
+      and max(first.id, second.id) < berth_count
+      and are_adjacent(first.id, second.id))
+}
+
 fn holds_original(hull: Hull, berth: Berth) -> Bool {
+  claim result == (hull[berth] is some(plank) and plank.id < berth_count)
+
   hull[berth] is some(plank) and plank.is_original()
 }
 
@@ -100,6 +118,27 @@ pub fn largest(hull: Hull) -> List<Berth> {
   best
 }
 
+// Planks that make a section still do in other berths, so long as those that touched still touch.
+proof fn counts_if_kept_together(
+  first: Hull,
+  berths: List<Berth>,
+  second: Hull,
+  moved: List<Berth>,
+) {
+  require is_section(first, berths), moved.size == berths.size
+  require every i in 0..berths.size { second[moved[i]] == first[berths[i]] }
+  require every i in 0..berths.size {
+    every j in 0..berths.size {
+      (moved[i] == moved[j]) == (berths[i] == berths[j])
+        and ship.touches(moved[i], moved[j]) == ship.touches(berths[i], berths[j])
+    }
+  }
+
+  claim largest(second).size >= berths.size
+
+  prove is_section(second, moved)
+}
+
 // **Anywhere in the dock.** A section that's rebuilt some columns across and some rows down counts
 // in full, whatever is in the other berths.
 pub proof fn counts_wherever_rebuilt(
@@ -118,4 +157,37 @@ pub proof fn counts_wherever_rebuilt(
   }
 
   claim largest(second).size >= berths.size
+
+  counts_if_kept_together(first, berths, second, moved)
+}
+
+// Between them, these give every quarter turn and every mirror image.
+pub data Orientation { swaps_axes: Bool, flips_columns: Bool, flips_rows: Bool }
+
+// Whether `to` is where `from` lands when it's turned this way, and then shifted.
+spec fn lands_at(from: Berth, way: Orientation, across: Int, down: Int, to: Berth) -> Bool {
+  column = if way.swaps_axes { ship.row_of(from) } else { ship.column_of(from) }
+  row = if way.swaps_axes { ship.column_of(from) } else { ship.row_of(from) }
+  ship.column_of(to) == across + if way.flips_columns { -column } else { column }
+    and ship.row_of(to) == down + if way.flips_rows { -row } else { row }
+}
+
+// **Any way round.** It counts in full if it's turned or mirrored, too.
+pub proof fn counts_however_turned(
+  first: Hull,
+  berths: List<Berth>,
+  second: Hull,
+  moved: List<Berth>,
+  way: Orientation,
+  across: Int,
+  down: Int,
+) {
+  require is_section(first, berths), moved.size == berths.size
+  require every i in 0..berths.size {
+    lands_at(berths[i], way, across, down, moved[i]) and second[moved[i]] == first[berths[i]]
+  }
+
+  claim largest(second).size >= berths.size
+
+  counts_if_kept_together(first, berths, second, moved)
 }

@@ -13,6 +13,10 @@ pub fn column_of(berth: Berth) -> Int { berth % columns }
 pub fn row_of(berth: Berth) -> Int { berth / columns }
 
 pub fn berth_at(column: Int, row: Int) -> Berth? {
+  claim every berth: Berth {
+    (result == berth) == (column_of(berth) == column and row_of(berth) == row)
+  }
+
   if 0 <= column < columns and 0 <= row < rows { row * columns + column } else { none }
 }
 
