@@ -227,6 +227,7 @@ pub spec fn Game.is_account_of(self, move: Move, deed: Deed) -> Bool {
 
 // Takes the mover's turn, or fails with a Refusal.
 pub fn Game.play(edit self, move: Move, edit rng: Rng) -> Deed {
+  claim never panics
   claim fails == ((old self).refusal(move) is not none)
   claim succeeds == (old self).allows(move)
 

@@ -82,6 +82,9 @@ pub fn Exhibit.vote(self, judge: Judge) -> Dock? {
 }
 
 pub fn Exhibit.votes(self) -> Tally {
+  // **There's always a verdict.**
+  claim never panics
+  claim terminates
   claim every dock: Dock {
     result.of_dock(dock) == Judge.all.count(judge => @vote(judge) == dock)
   }

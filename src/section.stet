@@ -57,10 +57,15 @@ fn section_around(hull: Hull, start: Berth) -> List<Berth> {
 
   var found: List<Berth> = [start], done = 0
   while done < found.size {
+    invariant found.all_distinct(berth => berth)
+    invariant found.size <= berth_count
+    decreases berth_count - done
+
     for other in 0..berth_count {
       if is_joint(hull, found[done], other) and not found.has(other) { found.push(other) }
     }
 
+    proof pigeonhole_in_range(found, berth => berth, 0, berth_count)
     done += 1
   }
 
@@ -90,6 +95,8 @@ proof fn is_no_larger(hull: Hull, berths: [Berth], whole: [Berth]) {
 
 // Of two sections of one size, this returns the one that begins nearer the top left.
 pub fn largest(hull: Hull) -> List<Berth> {
+  claim never panics
+  claim terminates
   claim is_section(hull, result)
   claim every other: List<Berth> {
     if is_section(hull, other) { other.size <= result.size }
