@@ -323,6 +323,7 @@ pub proof fn there_is_always_a_move(game: Game) {
 }
 
 pub fn Game.legal_moves(self) -> List<Move> {
+  claim @is_over() or result.size > 0
   claim every move in result { @allows(move) }
   claim every move: Move {
     if @allows(move) { result.has(move) }
@@ -334,6 +335,10 @@ pub fn Game.legal_moves(self) -> List<Move> {
   }
 
   moves.retain(move => @refusal(move) is none)
+  if not @is_over() {
+    proof there_is_always_a_move(self)
+  }
+
   moves
 }
 

@@ -6,6 +6,8 @@ import ./ship { Berth, Dock, Hull, Pattern, berth_count }
 pub type Judge = timber | section | pattern
 
 pub fn Judge.score(self, hull: Hull, pattern: Pattern) -> Size {
+  claim result <= berth_count
+
   match self {
     :timber => hull.count(held => held is some(plank) and plank.is_original())
     :section => section.largest(hull).size

@@ -30,6 +30,9 @@ const whim = 30
 // In judging an ending, a win is worth this many planks of lead.
 const win_worth = 30
 
+// A win by the whole ship with all three judges.
+const best_ending = win_worth + 3 * ship.berth_count
+
 // What a plank is worth in one berth of a hull.
 fn worth(hull: Hull, pattern: Pattern, plank: Plank, berth: Berth) -> Int {
   paint = if plank.paint == pattern[berth] { paint_worth } else { 0 }
@@ -59,6 +62,9 @@ data Idea { move: Move, worth: Int }
 
 // Returns each legal move, with what the rule of thumb makes of it.
 fn ideas(game: Game, edit rng: Rng) -> List<Idea> {
+  claim every idea in result { game.allows(idea.move) }
+  claim game.is_over() or result.size > 0
+
   dock = game.mover()
   hull = game.hull(dock)
   game.legal_moves().map(move => {
@@ -87,6 +93,8 @@ fn shortlist(game: Game, edit rng: Rng) -> List<Move> {
 
 // How good an ending is for a dock.
 fn ending_worth(game: Game, dock: Dock) -> Int {
+  claim result.abs() <= best_ending
+
   exhibit = game.exhibit()
   var lead = 0, votes = 0
   for judge in Judge.all {
@@ -101,9 +109,15 @@ fn ending_worth(game: Game, dock: Dock) -> Int {
 
 // Makes a move, plays out the contest by the rule of thumb, and returns how well it ends.
 fn imagine(take game: Game, first: Move, edit rng: Rng) -> Int {
+  proved require game.allows(first)
+  claim result.abs() <= best_ending
+
   dock = game.mover()
   var move = first
   loop {
+    invariant game.allows(move)
+    decreases game.turns_left(:repair) + game.turns_left(:rebuild)
+
     _ = game.play(move, edit rng) catch _ { panic("the rival only considers legal moves") }
     if game.is_over() { return ending_worth(game, dock) }
     move = first_thought(game, edit rng)
@@ -114,6 +128,11 @@ fn imagine(take game: Game, first: Move, edit rng: Rng) -> Int {
 pub fn choose(game: Game, skill: Skill, edit rng: Rng) -> Move {
   require not game.is_over()
 
+  // **The rival always finds a move, and it's a legal one.**
+  claim never panics
+  claim terminates
+  claim game.allows(result)
+
   if skill.trials == 0 { return first_thought(game, edit rng) }
 
   // Each move meets the same luck, so that few trials are enough to compare them.
@@ -121,6 +140,8 @@ pub fn choose(game: Game, skill: Skill, edit rng: Rng) -> Move {
   best = shortlist(game, edit rng).max_by(move => {
     var total = 0
     for trial in 0..skill.trials {
+      invariant total.abs() <= trial * best_ending
+
       var luck = random.stream(seed, trial)
       total += imagine(game, move, edit luck)
     }

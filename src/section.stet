@@ -97,7 +97,7 @@ proof fn is_no_larger(hull: Hull, berths: [Berth], whole: [Berth]) {
 pub fn largest(hull: Hull) -> List<Berth> {
   claim never panics
   claim terminates
-  claim is_section(hull, result)
+  claim is_section(hull, result) and result.size <= berth_count
   claim every other: List<Berth> {
     if is_section(hull, other) { other.size <= result.size }
   }
@@ -122,6 +122,7 @@ pub fn largest(hull: Hull) -> List<Berth> {
     }
   }
 
+  proof pigeonhole_in_range(best, berth => berth, 0, berth_count)
   best
 }
 
