@@ -26,6 +26,10 @@ pub type Bout {
   luck: Rng,
   rival_luck: Rng,
 }
+  // Every turn is on record.
+  claim @history.size == @game.turns_taken
+  // A plank is always chosen.
+  claim @choice < @game.planks_in_reach(@player).size
 
 pub fn Bout.new(seed: u64, player: Dock, skill: Skill) -> Bout {
   var luck = random.stream(seed, 0)
@@ -60,6 +64,8 @@ pub data Preview { deed: Deed, exhibit: Exhibit }
 
 // Returns what the aimed move would do, or none if the player can't make it now.
 pub fn Bout.preview(self) -> Preview? {
+  claim (result is not none) == (@game.mover() == @player and @game.allows(@aimed_move()))
+
   if not @is_players_turn() { return none }
 
   // Luck only decides what comes next, which a preview doesn't show.
@@ -68,11 +74,38 @@ pub fn Bout.preview(self) -> Preview? {
   Preview { deed, exhibit: imagined.exhibit() }
 }
 
+// How things stand after a move. Only claims use this.
+data Outcome { game: Game, luck: Rng, deed: Deed }
+
+fn outcome(take game: Game, move: Move, take luck: Rng) -> Outcome? {
+  deed = game.play(move, edit luck) catch _ { return none }
+  Outcome { game, luck, deed }
+}
+
+// Whether this is `before` after just that one move, with the move recorded under that dock.
+spec fn Bout.follows(self, before: Bout, dock: Dock, after: Outcome?) -> Bool {
+  after is some(made)
+    and before.game.mover() == dock
+    and identical(@game, made.game)
+    and identical(@luck, made.luck)
+    and @history == before.history + [Turn { dock, deed: made.deed }]
+    and @player == before.player
+    and @skill == before.skill
+}
+
 // Makes the player's move, or notes why it's refused. It does nothing out of turn.
 pub fn Bout.try_move(edit self, move: Move) {
   claim if not (old self).is_players_turn() or (old @game).refusal(move) is not none {
-    identical(@game, old @game) and identical(@luck, old @luck)
+    identical(@game, old @game) and identical(@luck, old @luck) and @history == old @history
   }
+
+  // **A legal move is made,** just as it was asked for.
+  claim if (old @game).mover() == @player and (old @game).allows(move) {
+    @follows(old self, @player, outcome(old @game, move, old @luck)) and @refusal is none
+  }
+
+  // The rival learns nothing from a try but what it does to the game.
+  claim identical(@rival_luck, old @rival_luck)
 
   if not @is_players_turn() { return }
   deed = @game.play(move, edit @luck) catch reason {
@@ -87,8 +120,23 @@ pub fn Bout.try_move(edit self, move: Move) {
   @choice = @game.planks_in_reach(@player).find_where(plank => plank.is_original()) else 0
 }
 
+// The rival's choice, and the state of its luck afterward. Only claims use this.
+fn decision(game: Game, skill: Skill, take rival_luck: Rng) -> (Move, Rng) {
+  move = rival.choose(game, skill, edit rival_luck)
+  (move, rival_luck)
+}
+
 pub fn Bout.take_rivals_turn(edit self) {
   require @is_rivals_turn()
+  claim never panics
+
+  // **The rival plays by my rules, and can't see what's coming.** It makes one move in its own
+  // dock, through `Game.play`. The contest's luck has no part in choosing that move or a later one.
+  claim {
+    (move, rival_luck) = decision(old @game, @skill, old @rival_luck)
+    @follows(old self, @player.other(), outcome(old @game, move, old @luck))
+      and identical(@rival_luck, rival_luck)
+  }
 
   move = rival.choose(@game, @skill, edit @rival_luck)
   deed = @game.play(move, edit @luck) catch _ { panic("the rival only chooses legal moves") }
