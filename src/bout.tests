@@ -1,3 +1,5 @@
+import ./helpers { play_at_random }
+
 test "the cursor stops at the edges, and the choice of plank goes around" {
   var bout = Bout.new(1, :rebuild, :apprentice)
   bout.move_cursor(-1, 0)
@@ -59,4 +61,40 @@ test "the rival's move doesn't depend on what the mill and the rot will do next"
   bout.take_rivals_turn()
   luckier.take_rivals_turn()
   expect bout.history == luckier.history
+}
+
+// Plays a contest. From `first_turn` on, the rival also takes each turn with another future ahead.
+fn expect_blind_rival(seed: u64, player: Dock, skill: Skill, first_turn: Int) {
+  var bout = Bout.new(seed, player, :apprentice), rng = random.stream(seed, 2)
+  while not bout.game.is_over() {
+    if bout.is_players_turn() {
+      play_at_random(edit bout, edit rng)
+    } else if bout.game.turns_taken < first_turn {
+      bout.take_rivals_turn()
+    } else {
+      bout.skill = skill
+      var luckier = Bout { ..bout, luck: random.new(rng.next()) }
+      bout.take_rivals_turn()
+      luckier.take_rivals_turn()
+      expect bout.history == luckier.history and bout.game.exhibit() == luckier.game.exhibit()
+      expect bout.rival_luck.next() == luckier.rival_luck.next()
+    }
+  }
+}
+
+test "an apprentice can't see what's coming on any turn, in either dock" (seed: u64, player: Dock) {
+  expect_blind_rival(seed, player, :apprentice, first_turn: 0)
+}
+
+// The master thinks as the journeyman does, but for 20 times as long, so it only plays the ending.
+test "nor can a rival that imagines the rest of the contest" {
+  set_time_limit(120s)
+  (skill, first_turn) = each((Skill.journeyman, 0), (Skill.master, 22))
+  expect_blind_rival(each(2, 3), each(Dock.all), skill, first_turn)
+}
+
+test "the rival's luck isn't the contest's, even at an offset" (seed: u64) {
+  var bout = Bout.new(seed, :repair, :apprentice), coming = Set<u64>()
+  for _ in 0..200 { coming.add(bout.luck.next()) }
+  for _ in 0..200 { expect not coming.has(bout.rival_luck.next()) }
 }

@@ -1,3 +1,5 @@
+import ./judges { Judge }
+
 fn names(planks: [Plank]) -> Text { planks.map(plank => plank.name()).join(" ") }
 
 fn Game.first_at_mill(self) -> Size { @planks_at(:mill)[0].id }
@@ -108,4 +110,24 @@ test "any contest runs to its end, with every plank in sight exactly once" (seed
 
   expect game.is_over() and game.legal_moves().is_empty() and game.rot.owed == 0
   expect game.play(:lay(game.first_at_mill(), 0), edit rng) fails :game_over
+}
+
+// The rival is given the whole Game, private fields and all, so that mustn't settle what's next.
+test "until a move is made, any paint may be sawn next and any sound plank may rot" {
+  var rng = random.new(each(0..3)), game = Game.new(edit rng)
+  while game.rot.owed > 1 {
+    move = Move.lay(game.first_at_mill(), game.rot.rotten[0])
+    var paints = Set<Paint>(), rotten = Set<Berth>()
+    for future in 0..150 {
+      var imagined = copy game, luck = random.new(future)
+      _ = imagined.play(move, edit luck)
+      paints.add(imagined.planks_at(:mill)[mill_stock - 1].paint)
+      rotten.extend(imagined.rot.rotten)
+    }
+
+    _ = game.play(move, edit rng)
+    expect paints == Set.of(Paint.all)
+    expect rotten == Set.of(Judge.timber.evidence(game.hull(:repair), game.pattern))
+    _ = game.play(:salvage, edit rng)
+  }
 }

@@ -1,3 +1,5 @@
+import random { Rng }
+import ./bout { Bout }
 import ./ship { Hull, Paint, Pattern, Plank }
 
 pub const all_red: Pattern = [Paint.red; ship.berth_count]
@@ -16,4 +18,14 @@ pub fn hull_of(drawing: Str) -> Hull {
   }
 
   hull
+}
+
+// Plays the player's turn as a person might: by pointing at things until a move is accepted. The
+// heap is salvaged often enough that both racks get planks.
+pub fn play_at_random(edit bout: Bout, edit rng: Rng) {
+  while bout.is_players_turn() {
+    bout.choose_next(rng.below(5))
+    bout.move_cursor(rng.between(-2, 2), rng.between(-1, 1))
+    bout.try_move(if rng.below(4) == 0 { :salvage } else { bout.aimed_move() })
+  }
 }
