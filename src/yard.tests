@@ -1,0 +1,100 @@
+import random
+import ./helpers { play_at_random }
+import ./reader { Screen, berth_text, mark_of, name_of }
+import ./ship { Plank }
+
+fn expect_ships(shown: Screen, bout: Bout) {
+  for dock in Dock.all {
+    half = shown.under(dock)
+    hull = bout.game.hull(dock)
+    expect half.lines[0].trim().ends_with(if dock == bout.player { "(you)" } else { "(rival)" })
+    expect half.berths() == List.filled_by(15, berth => {
+      is_rotten = dock is :repair and bout.game.rot.rotten.has(berth)
+      berth_text(hull, bout.game.pattern, berth, is_rotten)
+    })
+
+    half.expect_joints(hull)
+    for berth in 0..15 {
+      expect (half.near(berth, -1, -1, 1) == "┏") == (dock == bout.player and berth == bout.cursor)
+    }
+  }
+}
+
+fn chip_of(plank: Plank) -> Text { "{mark_of(plank.paint)}{name_of(plank)}" }
+
+// A row shows all of its planks, or else a stretch of them and how many more there are.
+fn expect_row(row: Str, title: Str, planks: [Plank], chosen: Plank) {
+  expect row.starts_with(title)
+  expect row.count("[") == planks.count(plank => plank == chosen)
+  expect row.contains("[{chip_of(chosen)}]") == planks.has(chosen)
+
+  (listed, more) = row.trim_prefix(title).cut('+')
+  shown = listed.replace("[", " ").replace("]", " ").words().list().join(" ")
+  all = if planks.is_empty() { "empty" } else { planks.map(plank => chip_of(plank)).join(" ") }
+  if more is some(count) {
+    expect " {all} ".contains(" {shown} ")
+    expect count.trim() == "{planks.size - shown.words().count()}"
+  } else {
+    expect shown == all
+  }
+}
+
+fn expect_loose_planks(shown: Screen, bout: Bout) {
+  chosen = bout.chosen_plank()
+  for dock in Dock.all {
+    expect_row(shown.under(dock).lines[10], "Rack", bout.game.planks_at(:rack(dock)), chosen)
+  }
+
+  (mill, row) = shown.find("Mill")
+  (heap, _) = shown.find("Heap")
+  expect_row(shown.at(mill, row, heap - mill), "Mill", bout.game.planks_at(:mill), chosen)
+  expect_row(shown.at(heap, row, width - heap), "Heap", bout.game.planks_at(:heap), chosen)
+}
+
+fn expect_original(shown: Screen, bout: Bout) {
+  (left, top) = shown.find("THE ORIGINAL")
+  for id, paint in bout.game.pattern {
+    expect shown.at(left + id % 5 * 4, top + 1 + id / 5, 3)
+      == "{chip_of(Plank { id, paint })}{mark_of(paint)}"
+  }
+}
+
+// Plays a contest at random, and looks at the screen before every turn.
+fn watch(seed: u64, player: Dock, look: fn(Screen, Bout)) {
+  var bout = Bout.new(seed, player, :apprentice), rng = random.stream(seed, 2)
+  while not bout.game.is_over() {
+    look(Screen(screen(bout)), bout)
+    if bout.is_rivals_turn() {
+      bout.take_rivals_turn()
+    } else {
+      play_at_random(edit bout, edit rng)
+    }
+  }
+}
+
+test "every plank is shown where it is, on every turn" (seed: u64, player: Dock) {
+  set_time_limit(120s)
+  watch(seed, player, (shown, bout) => {
+    expect_ships(shown, bout)
+    expect_loose_planks(shown, bout)
+    expect_original(shown, bout)
+  })
+}
+
+test "planks that don't fit on the heap or the rack are counted, and any can be chosen" {
+  var bout = Bout.new(0, :rebuild, :apprentice)
+  while bout.game.turns_left(:rebuild) > 2 or bout.is_rivals_turn() {
+    if bout.is_rivals_turn() { bout.take_rivals_turn() } else { bout.try_move(bout.aimed_move()) }
+  }
+
+  expect Screen(screen(bout)).lines[stock_row].contains("+")
+  expect_loose_planks(Screen(screen(bout)), bout)
+
+  bout.try_move(:salvage)
+  for _ in bout.game.planks_in_reach(:rebuild) {
+    shown = Screen(screen(bout))
+    expect shown.under(:rebuild).lines[10].contains("+")
+    expect_loose_planks(shown, bout)
+    bout.choose_next(1)
+  }
+}
