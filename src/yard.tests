@@ -98,3 +98,71 @@ test "planks that don't fit on the heap or the rack are counted, and any can be 
     bout.choose_next(1)
   }
 }
+
+// Each judge's row, as README.md describes them.
+table row_heading(judge: Judge) -> Str {
+  :timber  => "Dame Oakum  most original planks"
+  :section => "Bosun Tenon largest joined section"
+  :pattern => "Dr. Plumb   most paint that matches"
+}
+
+fn score_of(bout: Bout, judge: Judge, dock: Dock) -> Size {
+  judge.score(bout.game.hull(dock), bout.game.pattern)
+}
+
+test "each score, and its preview, is under the right dock" (seed: u64, player: Dock) {
+  set_time_limit(120s)
+  watch(seed, player, (shown, bout) => {
+    var after = copy bout
+    after.try_move(bout.aimed_move())
+    for judge in Judge.all {
+      (_, row) = shown.find(row_heading(judge))
+      for (dock, heading) in [(Dock.repair, "Repair "), (Dock.rebuild, "Rebuilding ")] {
+        (now, later) = (score_of(bout, judge, dock), score_of(after, judge, dock))
+        star = if now > score_of(bout, judge, dock.other()) { "*" } else { "" }
+        change = if later == now { "" } else { "→{later}" }
+        expect shown.at(shown.find(heading).0, row, 10).replace(" ", "") == "{star}{now}{change}"
+      }
+    }
+  })
+}
+
+test "the round, the repairs left and the last moves are shown" (seed: u64, player: Dock) {
+  set_time_limit(120s)
+  var turn = 0
+  watch(seed, player, (shown, bout) => {
+    expect shown.lines[0].contains("Round {turn / 2 + 1} of 14")
+
+    owed = bout.game.rot.owed
+    status = shown.under(:repair).lines[1]
+    expect status.starts_with("{owed} to replace")
+    expect status.contains(" {14 - (turn + 1) / 2 - owed} spare turn")
+
+    var news = List<Text>()
+    for past in max(turn - 2, 0)..turn {
+      who = if (past % 2 == 0) == (player is :repair) { "You" } else { "Your rival" }
+      news.push("{who} {words.deed_text(bout.history[past].deed, is_done: true)}.")
+    }
+
+    news.grow_to(2, "")
+    expect shown.lines[news_row..news_row + 2].map(line => "{line.trim()}") == news
+    turn += 1
+  })
+}
+
+test "the prompt says what Enter then does, or why it's refused" (seed: u64, player: Dock) {
+  set_time_limit(120s)
+  watch(seed, player, (shown, bout) => {
+    var after = copy bout
+    after.try_move(bout.aimed_move())
+    expected = if bout.is_rivals_turn() {
+      "Your rival is thinking…"
+    } else if after.refusal is some(reason) {
+      "{reason.message}"
+    } else {
+      "Enter to {words.deed_text(after.history[bout.history.size].deed, is_done: false)}."
+    }
+
+    expect shown.lines[news_row + 2].trim() == expected
+  })
+}
