@@ -1,4 +1,7 @@
+import random
 import ./helpers { all_red, hull_of }
+import ./reader { Screen, berth_text, name_of }
+import ./rival
 
 fn exhibit_of(repaired: Str, rebuilt: Str) -> Exhibit {
   Exhibit { pattern: all_red, repaired: hull_of(repaired), rebuilt: hull_of(rebuilt) }
@@ -43,4 +46,120 @@ test "a judge's uncounted planks are grayed out, and the winner gets a pennant" 
   expect vessel(exhibit, :repair, :speaking(:section)).text().contains("##A##═##B##  #c#    D  ")
   expect vessel(exhibit, :repair, :announced).text().contains("REAL")
   expect not vessel(exhibit, :rebuild, :announced).text().contains("REAL")
+}
+
+// Both docks are run by apprentices, since a player who moves at random loses to every judge.
+fn finished_bout(seed: u64, player: Dock) -> Bout {
+  var bout = Bout.new(seed, player, :apprentice), rng = random.stream(seed, 2)
+  while not bout.game.is_over() {
+    if bout.is_rivals_turn() {
+      bout.take_rivals_turn()
+    } else {
+      bout.try_move(rival.choose(bout.game, :apprentice, edit rng))
+    }
+  }
+
+  bout
+}
+
+// The judges in the order that they speak, with words that belong to each one's test alone.
+table Speaker | judge: Judge | title: Str    | belief: Str     | subject: Str {
+  oakum       | :timber      | "Dame Oakum"  | "her timber"    | "the day she was launched"
+  tenon       | :section     | "Bosun Tenon" | "held together" | "best section"
+  plumb       | :pattern     | "Dr. Plumb"   | "her design"    | "original paint"
+}
+
+fn counts_of(bout: Bout, judge: Judge) -> (Size, Size) {
+  pattern = bout.game.pattern
+  (judge.score(bout.game.hull(:repair), pattern), judge.score(bout.game.hull(:rebuild), pattern))
+}
+
+// Returns the name of the ship whose count is higher.
+fn ship_ahead(counts: (Size, Size)) -> Str? {
+  if counts.0 == counts.1 { return none }
+  if counts.0 > counts.1 { "the repaired ship" } else { "the rebuilt ship" }
+}
+
+fn expect_speech(shown: Screen, bout: Bout, speaker: Speaker) {
+  (_, row) = shown.find("{speaker.title}: ")
+  counts = counts_of(bout, speaker.judge)
+  finding = ship_ahead(counts).map(ship => "{ship} is the real one.") else "I abstain."
+  expect shown.lines[row].trim() == "{speaker.title}: {finding}"
+
+  reason = "{shown.lines[row + 1].trim()} {shown.lines[row + 2].trim()}"
+  for other in Speaker.all {
+    expect reason.contains(other.belief) == (other == speaker)
+    expect reason.contains(other.subject) == (other == speaker)
+  }
+
+  figures = reason.replace(".", "").words().filter_map(word => word.to_int())
+  (most, fewer) = (max(counts.0, counts.1), min(counts.0, counts.1))
+  expect figures == if most == fewer { [most] } else { [most, fewer] }
+}
+
+// While a judge speaks, a plank that they don't count shows only its name.
+fn expect_ships(shown: Screen, bout: Bout, judge: Judge?) {
+  pattern = bout.game.pattern
+  for dock in Dock.all {
+    (half, hull) = (shown.under(dock), bout.game.hull(dock))
+    expect half.lines[0].trim().ends_with(if dock == bout.player { "(you)" } else { "(rival)" })
+    half.expect_joints(hull)
+    for berth, text in half.berths() {
+      is_ignored = judge is some(speaking) and not speaking.evidence(hull, pattern).has(berth)
+      if is_ignored and hull[berth] is some(plank) {
+        expect text.trim() == name_of(plank)
+      } else {
+        expect text == berth_text(hull, pattern, berth, is_rotten: false)
+      }
+    }
+  }
+}
+
+// Returns how the result begins, so that the caller can tell which results it has seen.
+fn expect_result(shown: Screen, bout: Bout) -> Text {
+  counts = Judge.all.map(judge => counts_of(bout, judge))
+  (repair, rebuild) = (counts.count(pair => pair.0 > pair.1), counts.count(pair => pair.1 > pair.0))
+  expect shown.under(:repair).lines[1].contains("THE REAL SHIP") == (repair > rebuild)
+  expect shown.under(:rebuild).lines[1].contains("THE REAL SHIP") == (rebuild > repair)
+
+  line = shown.lines[22].trim()
+  if ship_ahead((repair, rebuild)) is some(ship) {
+    who = if (repair > rebuild) == (bout.player is :repair) { "You win" } else { "Your rival wins" }
+    expect line
+      == "{who}, {max(repair, rebuild)} to {min(repair, rebuild)}. The old name goes to {ship}."
+  } else {
+    expect line.starts_with("It's a draw, {repair} to {rebuild}.")
+  }
+
+  line.cut(',').0
+}
+
+test "the hearing shows each ship in its dock, and each judge deciding by their own test" {
+  set_time_limit(120s)
+  player = each(Dock.all)
+  var findings = Set<(Speaker, Int)>(), results = Set<Text>()
+  for seed in 0..40 {
+    var bout = finished_bout(u64(seed), player)
+    for now, speaker in Speaker.all {
+      shown = Screen(screen(bout))
+      expect_ships(shown, bout, speaker.judge)
+      for earlier in Speaker.all[..now + 1] { expect_speech(shown, bout, earlier) }
+
+      // The later speeches and the result aren't given away.
+      expect shown.lines[speeches_row + speech_rows * (now + 1)..23].all(line => line.is_blank())
+      expect not shown.lines[2].contains("THE REAL SHIP")
+
+      (repair, rebuild) = counts_of(bout, speaker.judge)
+      findings.add((speaker, (repair - rebuild).sign()))
+      bout.hear_next()
+    }
+
+    shown = Screen(screen(bout))
+    expect_ships(shown, bout, none)
+    for speaker in Speaker.all { expect_speech(shown, bout, speaker) }
+    results.add(expect_result(shown, bout))
+  }
+
+  // Each judge has voted both ways and abstained, and there's been a win, a loss and a draw.
+  expect findings.size == 9 and results.size == 3
 }
