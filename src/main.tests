@@ -47,3 +47,8 @@ test "--seed decides the deal" {
   deed = app.bout?.preview()?.deed else panic("the first move can be previewed")
   expect main() == 0 and Stdout.out.contains(words.deed_text(deed, is_done: false))
 }
+
+test "a seed that isn't a number is refused" {
+  Env.arguments = ["--seed", "five"]
+  expect main() == 2 and Terminal.mode is :normal and Stdout.out.is_empty()
+}

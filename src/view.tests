@@ -73,6 +73,45 @@ test "in a small window, no move can be made blind" {
   expect player.session.has_quit()
 }
 
+test "the rival waits too while the window is small, and then takes one turn" {
+  var player = player_at(:rebuild)
+  player.session.resize((79, 24))
+  _ = player.wait()
+  expect player.bout().game.turns_taken == 0
+
+  player.session.resize((80, 24))
+  for _ in 0..2 { _ = player.wait() }
+  expect player.bout().game.turns_taken == 1
+}
+
+test "a larger window has the whole yard in its middle" {
+  var player = player_at(:repair)
+  lines = player.look().lines().map(line => "{line}")
+  player.session.resize((100, 30))
+  larger = player.look()
+  for row, line in lines {
+    expect larger.lines()[row + 3].trim_prefix(" ".repeat(10)) == line
+  }
+}
+
+test "the Enter that makes the last move doesn't skip the first judge" {
+  var player = player_at(:rebuild)
+  for _ in 0..14 {
+    _ = player.wait()
+    _ = player.press("\r")
+  }
+
+  expect player.look().contains("Dame Oakum: ") and not player.look().contains("Bosun Tenon")
+}
+
+test "the rules page gives each judge their own test" {
+  var player = player_at(:repair)
+  rules = player.press("?")
+  expect rules.contains("Dame Oakum    counts the original planks")
+  expect rules.contains("Bosun Tenon   counts the planks in each hull's largest section")
+  expect rules.contains("Dr. Plumb     counts the berths whose paint matches")
+}
+
 // Plays to the end, always laying the first plank in the first berth that will take it.
 fn Player.finish(edit self) -> Text {
   while not @bout().game.is_over() {
