@@ -131,3 +131,10 @@ test "until a move is made, any paint may be sawn next and any sound plank may r
     _ = game.play(:salvage, edit rng)
   }
 }
+
+test "each refusal's message names its own cause" {
+  causes = ["is over", "heap", "at the mill or on your rack", "no spare turns", "a new one"]
+  for refusal in Refusal.all {
+    expect causes.filter(cause => refusal.message.contains(cause)) == [causes[Int(refusal)]]
+  }
+}

@@ -29,3 +29,8 @@ test "a row of planks that's too long keeps the chosen one in sight" {
   expect row_text(20, 0) == "[#N]#O #1 #2 +16"
   expect row_text(20, 19) == " #15 #16 #17[#18]+16"
 }
+
+test "no two paints share a color, whether they're weathered or fresh" {
+  looks = Paint.all.map(paint => look_of(paint))
+  expect Set.of(looks.map(look => look.weathered) + looks.map(look => look.fresh)).size == 10
+}

@@ -2,6 +2,7 @@ import random
 import ./helpers { all_red, hull_of }
 import ./reader { Screen, berth_text, name_of }
 import ./rival
+import ./section
 
 fn exhibit_of(repaired: Str, rebuilt: Str) -> Exhibit {
   Exhibit { pattern: all_red, repaired: hull_of(repaired), rebuilt: hull_of(rebuilt) }
@@ -95,6 +96,12 @@ fn expect_speech(shown: Screen, bout: Bout, speaker: Speaker) {
   figures = reason.replace(".", "").words().filter_map(word => word.to_int())
   (most, fewer) = (max(counts.0, counts.1), min(counts.0, counts.1))
   expect figures == if most == fewer { [most] } else { [most, fewer] }
+
+  if speaker is :tenon and most > fewer {
+    hull = bout.game.hull(if counts.0 > counts.1 { :repair } else { :rebuild })
+    letters = section.largest(hull).filter_map(berth => hull[berth].map(plank => name_of(plank)))
+    expect reason.contains("({letters.sorted().join("")})")
+  }
 }
 
 // While a judge speaks, a plank that they don't count shows only its name.

@@ -1,4 +1,5 @@
 import random
+import ./rival { Skill }
 import ./ship { Dock }
 
 // The program, with no terminal.
@@ -58,6 +59,25 @@ test "a plank is salvaged and then fitted" {
   expect player.press("s").contains("You salvaged")
   expect player.wait().contains("Rack[")
   expect player.press("j\r").contains("You fitted original")
+}
+
+test "Tab and Shift-Tab reach every plank at the mill and on the rack, and Enter lays that one" {
+  var player = player_at(:rebuild)
+  for keys in ["\r", "\r", "\r", "s"] {
+    _ = player.wait()
+    _ = player.press(keys)
+  }
+
+  _ = player.wait()
+  planks = player.bout().game.planks_in_reach(:rebuild)
+  first = planks.find(player.bout().chosen_plank()) else panic("the chosen plank is in reach")
+  expect planks.size >= 4
+
+  presses = each(0..planks.size)
+  (key, step) = each(("\t", 1), ("\x1b[Z", -1))
+  _ = player.press("{key.repeat(presses)}jl\r")
+  expect player.bout().game.hull(:rebuild)[6]
+    == planks[(first + step * presses).floor_mod(planks.size)]
 }
 
 test "a refusal is explained" {
@@ -143,6 +163,13 @@ test "the title screen chooses the dock and the rival" {
   expect player.press("\t").contains("[apprentice]")
   (key, title) = each(("1", "REPAIR DOCK (you)"), ("2", "REBUILDING DOCK (you)"))
   expect player.press(key).contains(title) and player.bout().skill is :apprentice
+}
+
+test "the rival that's shown on the title screen is the one that plays" {
+  var player = Player { app: App.new(1) }
+  (keys, skill) = each(("1", Skill.journeyman), ("\t1", Skill.master))
+  _ = player.press(keys)
+  expect player.bout().skill == skill
 }
 
 test "the contest waits while the rules are read" {
