@@ -350,19 +350,8 @@ fn moves_with(planks: [Plank]) -> List<Move> {
   }
 
   var moves: List<Move> = [:salvage]
-  for at, plank in planks {
-    invariant moves.has(:salvage)
-    invariant every done in planks[..at] {
-      every berth: Berth { moves.has(:lay(done.id, berth)) }
-    }
-
-    spec before = moves
-    for berth in 0..berth_count {
-      invariant every move in before { moves.has(move) }
-      invariant every earlier in 0..berth { moves.has(:lay(plank.id, earlier)) }
-
-      moves.push(:lay(plank.id, berth))
-    }
+  for plank in planks {
+    for berth in 0..berth_count { moves.push(:lay(plank.id, berth)) }
   }
 
   moves

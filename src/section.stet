@@ -57,8 +57,6 @@ fn section_around(hull: Hull, start: Berth) -> List<Berth> {
 
   var found: List<Berth> = [start], done = 0
   while done < found.size {
-    invariant found.all_distinct(berth => berth)
-    invariant found.size <= berth_count
     decreases berth_count - done
 
     for other in 0..berth_count {
@@ -166,6 +164,7 @@ pub proof fn counts_wherever_rebuilt(
 
   claim largest(second).size >= berths.size
 
+  // A shift keeps touching berths together. The prover can see that alone, but far more slowly.
   counts_if_kept_together(first, berths, second, moved)
 }
 
