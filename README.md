@@ -32,20 +32,50 @@ Each votes for the higher count, or abstains if they're level, and the most vote
 shows how a move would change the counts before you make it. q quits, and nothing is saved.
 
 ## What's proved
+**Planks**
+- A contest begins with the whole ship in the repair dock, and the mill always has two planks.
 - Every plank has exactly one place, and no berth holds two. The hulls that the judges are given
-  hold just the planks that are there.
+  hold just the planks that are there, and the lists of the mill, the heap and the racks have each
+  of their planks once.
 - No move loses a plank or changes its paint, and new planks appear only at the mill. A move puts
-  each plank where the rules say, and never touches the other dock's hull or rack.
-- A refused move changes nothing in the contest. Until the last turn there's always a legal move,
-  and by then the repair dock has replaced all that it owed.
-- Each judge's count is the one in the table, and they vote for a dock just when its count is
-  higher. No section is larger than the one that's counted, and a section that's shifted across or
-  down the dock counts in full.
+  each plank where the rules say, never touches the other dock's hull or rack, and is recorded as
+  it happened.
 
-The section proofs take the short definition of a joint as given, which is tested against a plain
-version. The rival's move is checked on every turn, by the same rules as yours. These are only
-tested: the deal, which moves are refused, how the rot spreads, mirrored and turned sections, that
-the rival can't foresee the mill or the rot, how well it plays, and the screens, keys and speeches.
+**Moves**
+- The docks take turns. Every legal move is accepted, and no other. A refused move changes nothing
+  in the contest, and the reason that's picked for it is true.
+- Until the last turn there's always a legal move, and by then the repair dock has replaced all
+  that it owed. Only a new plank in one of its rotten berths counts toward that.
+- Only a plank that has never left its berth can rot. The rot stays put until it's replaced or
+  nothing more is owed. Until then three planks show it, unless no sound one is left.
+
+**Judges**
+- Each judge's count is the one in the table, and they vote for a dock just when its count is
+  higher. The planks that they point to are the ones that they counted. Counting the votes always
+  ends, and never crashes.
+- Two planks are joined just when they touch now and touched on the original ship. No section is
+  larger than the one that's counted, and a section counts in full wherever it's shifted, and
+  however it's turned or mirrored.
+
+**The rival**
+- It always finds a legal move, and makes just that one, in its own dock, by the same rules as you.
+- Its choice depends only on how the contest stands, its skill and its own luck. It never reads the
+  luck that decides the mill and the rot, and its thinking uses none of that up.
+
+## What's only tested
+The proofs stop at the state of the contest. They say nothing of the keys or the screens, and they
+take the numbers in the rules, such as 14 rounds and 11 planks, from the code. Tests cover:
+- **What's shown.** On every turn of random contests, they read the screen and compare each plank,
+  joint, score and preview with the contest. They do the same for each stage of 80 hearings, in
+  which every judge votes both ways and abstains. That's the text alone. Of the colors, they check
+  only that no two paints share one.
+- **The rest of the rival's blindness.** Its luck is separate from the contest's, and how the
+  contest stands doesn't settle which paint is sawn or which plank rots next.
+- That a preview shows what the move then does, and that a pattern has three planks of each paint.
+- The keys, the wording, the pauses, how well the rival plays, and putting the terminal back.
+
+Indexes and arithmetic outside the moves, the judges' counts and the rival are checked at run time
+where they aren't proved.
 
 ## The files in src/
 | Files | What they have |
@@ -56,3 +86,4 @@ the rival can't foresee the mill or the rot, how well it plays, and the screens,
 | app, bout | The player's side of the program and of one contest |
 | view, main | The keys, and running on the terminal |
 | pages, yard, verdict, picture, words | The screens and their text |
+| helpers.tests, reader.tests | What the tests share, including a reader of screens |
