@@ -63,8 +63,9 @@ shows how a move would change the counts before you make it. q quits, and nothin
   luck that decides the mill and the rot, and its thinking uses none of that up.
 
 ## What's only tested
-The proofs stop at the state of the contest. They say nothing of the keys or the screens, and they
-take the numbers in the rules, such as 14 rounds and 11 planks, from the code. Tests cover:
+The proofs stop at the state of the contest, and say nothing of the keys or the screens. They take
+the numbers in the rules, such as 14 rounds and 11 planks, from the code, and assume that Stet's
+libraries work as documented. Tests cover:
 - **What's shown.** On every turn of random contests, they read the screen and compare each plank,
   joint, score and preview with the contest. They do the same for each stage of 80 hearings, in
   which every judge votes both ways and abstains. That's the text alone. Of the colors, they check

@@ -65,6 +65,9 @@ fn ideas(game: Game, edit rng: Rng) -> List<Idea> {
   claim every idea in result { game.allows(idea.move) }
   claim game.is_over() or result.size > 0
 
+  // So `shortlist` can negate a worth.
+  claim every idea in result { idea.worth > Int.min_value() }
+
   dock = game.mover()
   hull = game.hull(dock)
   game.legal_moves().map(move => {
@@ -87,6 +90,9 @@ fn first_thought(game: Game, edit rng: Rng) -> Move {
 
 // Salvaging is always considered, since the rule of thumb is poor at timing it.
 fn shortlist(game: Game, edit rng: Rng) -> List<Move> {
+  claim every move in result { game.allows(move) }
+  claim game.is_over() or result.size > 0
+
   ranked = ideas(game, edit rng).sorted_by(idea => (idea.move is not :salvage, -idea.worth))
   ranked.first_items(shortlist_size).map(idea => idea.move)
 }
