@@ -1,3 +1,4 @@
+import ./eye { Theme, contrast, easy_to_read }
 import ./helpers { all_red, hull_of }
 
 test "a berth shows its plank, whether that's the wrong paint, or what it wants" {
@@ -33,4 +34,8 @@ test "a row of planks that's too long keeps the chosen one in sight" {
 test "no two paints share a color, whether they're weathered or fresh" {
   looks = Paint.all.map(paint => look_of(paint))
   expect Set.of(looks.map(look => look.weathered) + looks.map(look => look.fresh)).size == 10
+}
+
+test "a new white plank can be read on a white terminal" {
+  expect contrast(chip(Plank { id: 15, paint: :white }).style, Theme.light) >= easy_to_read
 }
