@@ -1,4 +1,6 @@
 import random
+import ./eye { Theme, contrast, easy_to_read }
+import ./helpers { play_at_random }
 import ./rival { Skill }
 import ./ship { Dock }
 
@@ -13,10 +15,11 @@ fn player_at(dock: Dock) -> Player {
 
 fn Player.bout(self) -> Bout { @app.bout else panic("no contest is on") }
 
-fn Player.look(edit self) -> Text {
-  frame = @session.render((edit provider) => with ui.View = edit provider { show(edit @app) })
-  frame.text()
+fn Player.frame(edit self) -> Frame {
+  @session.render((edit provider) => with ui.View = edit provider { show(edit @app) })
 }
+
+fn Player.look(edit self) -> Text { @frame().text() }
 
 fn Player.press(edit self, keys: Str) -> Text {
   @session.send_keys(keys)
@@ -197,5 +200,37 @@ test "no keys can break the screen" (seed: u64) {
   for _ in 0..40 {
     for _ in 0..4 { player.session.send_keys(keys[rng.below(keys.size)]) }
     expect player.wait().contains("q quit")
+  }
+}
+
+// Text on a band of color has to be easy to read. A tint on the terminal's own background can't
+// be as clear on both black and white, and the terminal's named colors are its own to get right.
+fn Player.expect_legible(edit self) {
+  for run in @frame().runs().flat_map(row => row).filter(run => not run.text.is_blank()) {
+    is_on_band = run.style.reverse or run.style.background is not :usual
+    if not is_on_band and run.style.color is not :numbered(_) | :rgb(_, _, _) { continue }
+    for theme in Theme.all {
+      expect contrast(run.style, theme) >= if is_on_band { easy_to_read } else { 2.0 }
+    }
+  }
+}
+
+test "every screen can be read on a dark terminal and on a light one" (seed: u64, dock: Dock) {
+  set_time_limit(120s)
+  var player = Player { app: App.new(seed) }, rng = random.new(seed)
+  for keys in ["\t\t", "?", "?", if dock is :repair { "1" } else { "2" }] {
+    _ = player.press(keys)
+    player.expect_legible()
+  }
+
+  while not player.bout().game.is_over() {
+    if edit player.app.bout is some(current) { play_at_random(edit current, edit rng) }
+    player.expect_legible()
+    _ = player.wait()
+  }
+
+  for _ in 0..4 {
+    player.expect_legible()
+    _ = player.press("\r")
   }
 }
