@@ -69,7 +69,8 @@ libraries work as documented. Tests cover:
 - **What's shown.** On every turn of random contests, they read the screen and compare each plank,
   joint, score and preview with the contest. They do the same for each stage of 80 hearings, in
   which every judge votes both ways and abstains. That's the text alone. Of the colors, they check
-  only that no two paints share one.
+  that no two paints share one, and that the planks and banners can be read on both a black and a
+  white terminal.
 - **The rest of the rival's blindness.** Its luck is separate from the contest's, and how the
   contest stands doesn't settle which paint is sawn or which plank rots next.
 - That a preview shows what the move then does, and that a pattern has three planks of each paint.
@@ -87,4 +88,4 @@ where they aren't proved.
 | app, bout | The player's side of the program and of one contest |
 | view, main | The keys, and running on the terminal |
 | pages, yard, verdict, picture, words | The screens and their text |
-| helpers.tests, reader.tests | What the tests share, including a reader of screens |
+| helpers.tests, reader.tests, eye.tests | What the tests share, including a reader of screens and a measure of contrast |

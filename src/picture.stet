@@ -1,6 +1,6 @@
 // Draws planks and ships. Each paint has a mark as well as a color, so that the game can be played
 // without color.
-import extra/tui { Frame, Run, Style }
+import extra/tui { Color, Frame, Run, Style }
 import ./section
 import ./ship { Berth, Hull, Paint, Pattern, Plank }
 
@@ -24,6 +24,12 @@ const water_style = Style { color: :numbered(31) }
 const rot_style = Style { color: :red, bold: true }
 const cursor_style = Style { color: :yellow, bold: true }
 
+// Black text on a band of color, whatever the terminal's own background is. It's drawn in reverse
+// so that it's still a band where colors are turned off.
+pub fn band(color: Color, bold: Bool) -> Style {
+  Style { color, background: :numbered(16), reverse: true, bold }
+}
+
 // An original plank has the weathered shade of its paint, and a new one has the fresh shade.
 data Look { mark: Str, weathered: u8, fresh: u8 }
 
@@ -38,7 +44,7 @@ table look_of(paint: Paint) -> Look {
 fn plank_style(plank: Plank) -> Style {
   look = look_of(plank.paint)
   shade = if plank.is_original() { look.weathered } else { look.fresh }
-  Style { color: :numbered(shade), reverse: true, bold: plank.is_original() }
+  band(:numbered(shade), bold: plank.is_original())
 }
 
 // Returns the column and row at which a berth begins, within a ship's picture.
@@ -119,7 +125,7 @@ pub fn mark_cursor(edit picture: Frame, berth: Berth) {
 }
 
 pub fn hoist_pennant(edit picture: Frame) {
-  picture.put(20, 0, " THE REAL SHIP ", Style { ..cursor_style, reverse: true })
+  picture.put(20, 0, " THE REAL SHIP ", band(cursor_style.color, bold: true))
   picture.append(">", cursor_style)
 }
 

@@ -110,7 +110,7 @@ pub fn screen(bout: Bout) -> Frame {
   }
 
   if bout.hearing is :announced {
-    style = Style { ..yard.accent, reverse: true }
+    style = picture.band(yard.accent.color, bold: true)
     frame.put(1, yard.height - 2, " {result_text(exhibit.votes(), bout.player)} ", style)
     yard.draw_keys(edit frame, [("n", "new contest"), ("q", "quit")])
   } else {
