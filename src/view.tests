@@ -56,6 +56,14 @@ test "the rival answers after a pause, and keys can't take its turn" {
   expect player.wait().contains("Round 2 of 14") and player.bout().history[1].dock is :rebuild
 }
 
+test "a plank that's picked while the rival thinks is still picked once it has moved" {
+  var player = player_at(:rebuild)
+  player.app.bout = Bout.new(2, :rebuild, :apprentice)
+  expect player.press("\t").contains("Mill %1[#2]")
+  expect player.wait().contains("Your rival replaced original white C with new white 1.")
+  expect player.press("\r").contains("You fitted new red 2.")
+}
+
 test "a plank is salvaged and then fitted" {
   var player = player_at(:rebuild)
   while player.wait().contains("Heap empty") { _ = player.press("\r") }
