@@ -138,6 +138,11 @@ pub fn Bout.take_rivals_turn(edit self) {
       and identical(@rival_luck, rival_luck)
   }
 
+  // **My aim is mine.** Enter still means the same move, unless the rival has taken that plank.
+  claim if @game.planks_in_reach(@player).has((old self).chosen_plank()) {
+    @aimed_move() == (old self).aimed_move()
+  }
+
   move = rival.choose(@game, @skill, edit @rival_luck)
   deed = @game.play(move, edit @luck) catch _ { panic("the rival only chooses legal moves") }
   @history.push(Turn { dock: @player.other(), deed })
