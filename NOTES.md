@@ -27,6 +27,8 @@
   one is replaced, another rots if any such plank is left, and once 11 are replaced the rest are
   left alone.
 - The mill saws a plank of a random paint whenever one is taken, and both docks share it.
+- The plank that I've picked stays picked while the rival moves. If it takes that one, the first
+  plank at the mill is picked instead.
 - If the heap or a rack has too many planks for its row, the screen shows a stretch of them,
   including the chosen one, and counts the rest.
 - The repair dock moves first in each round. The contest waits while the rules are open, or while

@@ -6,7 +6,7 @@ discarded planks are assembled in another. You run one dock and the computer run
 
     stet build
     tmp/main            # needs a terminal of at least 80 by 24
-    tmp/main --seed 5   # the same keys then give the same contests
+    tmp/main --seed 5   # the same moves then give the same contests
 
 ## How to play
 Press 1 for the repair dock, or 2 for the rebuilding dock, which is a little easier. Tab chooses
@@ -59,6 +59,8 @@ shows how a move would change the counts before you make it. q quits, and nothin
 
 **The rival**
 - It always finds a legal move, and makes just that one, in its own dock, by the same rules as you.
+- Its move never changes the berth that you're pointing at and the plank that you've picked, so
+  long as that plank is still in your reach.
 - Its choice depends only on how the contest stands, its skill and its own luck. It never reads the
   luck that decides the mill and the rot, and its thinking uses none of that up.
 

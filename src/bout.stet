@@ -16,37 +16,37 @@ pub type Bout {
   pub readonly player: Dock,
   pub readonly skill: Skill,
   pub readonly cursor: Berth,
+  pub readonly chosen: Plank,
   pub readonly history: List<Turn> = [],
   // Why the player's last try was refused, until they do something else.
   pub readonly refusal: Refusal? = none,
   pub readonly hearing: Hearing = :speaking(:timber),
-  // A position among the planks in the player's reach.
-  choice: Size = 0,
   // These are kept apart, so that the rival's imagined contests say nothing about the real one.
   luck: Rng,
   rival_luck: Rng,
 }
   // Every turn is on record.
   claim @history.size == @game.turns_taken
-  // A plank is always chosen.
-  claim @choice < @game.planks_in_reach(@player).size
+  // The chosen plank is always at the mill or on the player's rack.
+  claim @game.planks_in_reach(@player).has(@chosen)
 
 pub fn Bout.new(seed: u64, player: Dock, skill: Skill) -> Bout {
   var luck = random.stream(seed, 0)
   game = Game.new(edit luck)
   cursor = if player is :repair { game.rot.rotten[0] } else { 0 }
-  Bout { game, player, skill, cursor, luck, rival_luck: random.stream(seed, 1) }
+  chosen = game.planks_in_reach(player)[0]
+  Bout { game, player, skill, cursor, chosen, luck, rival_luck: random.stream(seed, 1) }
 }
 
 pub fn Bout.is_players_turn(self) -> Bool { not @game.is_over() and @game.mover() == @player }
 
 pub fn Bout.is_rivals_turn(self) -> Bool { not @game.is_over() and @game.mover() != @player }
 
-pub fn Bout.chosen_plank(self) -> Plank { @game.planks_in_reach(@player)[@choice] }
-
 // Steps through the planks in reach, and goes around at either end.
 pub fn Bout.choose_next(edit self, step: Int) {
-  @choice = (@choice + step).floor_mod(@game.planks_in_reach(@player).size)
+  planks = @game.planks_in_reach(@player)
+  at = planks.find(@chosen) else panic("the chosen plank is in reach")
+  @chosen = planks[(at + step).floor_mod(planks.size)]
   @refusal = none
 }
 
@@ -58,7 +58,7 @@ pub fn Bout.move_cursor(edit self, across: Int, down: Int) {
 }
 
 // The move that lays the chosen plank at the cursor.
-pub fn Bout.aimed_move(self) -> Move { :lay(@chosen_plank().id, @cursor) }
+pub fn Bout.aimed_move(self) -> Move { :lay(@chosen.id, @cursor) }
 
 pub data Preview { deed: Deed, exhibit: Exhibit }
 
@@ -117,7 +117,8 @@ pub fn Bout.try_move(edit self, move: Move) {
   @refusal = none
 
   // An original plank on the rack is the likeliest next choice.
-  @choice = @game.planks_in_reach(@player).find_where(plank => plank.is_original()) else 0
+  planks = @game.planks_in_reach(@player)
+  @chosen = planks.first_where(plank => plank.is_original()) else planks[0]
 }
 
 // The rival's choice, and the state of its luck afterward. Only claims use this.
@@ -139,13 +140,16 @@ pub fn Bout.take_rivals_turn(edit self) {
   }
 
   // **My aim is mine.** Enter still means the same move, unless the rival has taken that plank.
-  claim if @game.planks_in_reach(@player).has((old self).chosen_plank()) {
+  claim if @game.planks_in_reach(@player).has(old @chosen) {
     @aimed_move() == (old self).aimed_move()
   }
 
   move = rival.choose(@game, @skill, edit @rival_luck)
   deed = @game.play(move, edit @luck) catch _ { panic("the rival only chooses legal moves") }
   @history.push(Turn { dock: @player.other(), deed })
+
+  planks = @game.planks_in_reach(@player)
+  if not planks.has(@chosen) { @chosen = planks[0] }
 }
 
 pub fn Bout.hear_next(edit self) {

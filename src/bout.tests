@@ -9,9 +9,9 @@ test "the cursor stops at the edges, and the choice of plank goes around" {
   expect bout.cursor == 4
 
   bout.choose_next(-1)
-  expect bout.chosen_plank().name() == "2"
+  expect bout.chosen.name() == "2"
   bout.choose_next(1)
-  expect bout.chosen_plank().name() == "1"
+  expect bout.chosen.name() == "1"
 }
 
 test "the player can't move on the rival's turn" {
@@ -32,7 +32,7 @@ test "after a salvage, the original plank is ready to fit" {
   var bout = Bout.new(1, :rebuild, :apprentice)
   bout.take_rivals_turn()
   bout.try_move(:salvage)
-  expect bout.chosen_plank().is_original()
+  expect bout.chosen.is_original()
 }
 
 test "a preview shows just what the move then does" (seed: u64, player: Dock) {

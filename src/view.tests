@@ -64,6 +64,11 @@ test "a plank that's picked while the rival thinks is still picked once it has m
   expect player.press("\r").contains("You fitted new red 2.")
 }
 
+test "if the rival takes the plank that I'd picked, the first at the mill is picked" {
+  var player = player_at(:rebuild)
+  expect player.press("\t").contains("Mill :1[%2]") and player.wait().contains("Mill[:1]#3")
+}
+
 test "a plank is salvaged and then fitted" {
   var player = player_at(:rebuild)
   while player.wait().contains("Heap empty") { _ = player.press("\r") }
@@ -81,7 +86,7 @@ test "Tab and Shift-Tab reach every plank at the mill and on the rack, and Enter
 
   _ = player.wait()
   planks = player.bout().game.planks_in_reach(:rebuild)
-  first = planks.find(player.bout().chosen_plank()) else panic("the chosen plank is in reach")
+  first = planks.find(player.bout().chosen) else panic("the chosen plank is in reach")
   expect planks.size >= 4
 
   presses = each(0..planks.size)

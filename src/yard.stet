@@ -71,7 +71,7 @@ fn draw_planks(
 ) {
   room = if place is :heap { width - 1 - column } else { picture.ship_width }
   frame.put(column, row, title, bold)
-  planks = picture.plank_row(bout.game.planks_at(place), bout.chosen_plank(), room - title.size)
+  planks = picture.plank_row(bout.game.planks_at(place), bout.chosen, room - title.size)
   frame.put_row(column + title.size, row, planks)
 }
 

@@ -40,7 +40,7 @@ fn expect_row(row: Str, title: Str, planks: [Plank], chosen: Plank) {
 }
 
 fn expect_loose_planks(shown: Screen, bout: Bout) {
-  chosen = bout.chosen_plank()
+  chosen = bout.chosen
   for dock in Dock.all {
     expect_row(shown.under(dock).lines[10], "Rack", bout.game.planks_at(:rack(dock)), chosen)
   }
