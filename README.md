@@ -15,12 +15,12 @@ among three rivals, and ? shows the rules and what the marks mean. Each turn is 
 | Move | What it does | Keys |
 |-|-|-|
 | Replace | Swaps a plank in your hull for one of the two new ones at the mill | Tab picks the plank, the arrows (or h, j, k, l) pick the berth, and Enter or Space lays it |
-| Fit | Lays a plank from your rack in any berth, or one from the mill in an empty berth | The same |
+| Fit | Lays a plank from your rack in any berth that isn't rotten, or one from the mill in an empty berth | The same |
 | Salvage | Hauls the whole heap to your rack | s |
 
 Whatever leaves a hull goes on the heap. The repair dock has to replace 11 rotten planks with new
-ones, and chooses among three at a time. That leaves it three spare turns, in which it can snatch
-the heap or mend its paint. So the rebuilder has to judge how long to let the heap grow.
+ones, and chooses among up to three at a time. That leaves it three spare turns, in which it can
+snatch the heap or mend its paint. So the rebuilder has to judge how long to let the heap grow.
 
 | Judge | Counts, in each hull |
 |-|-|

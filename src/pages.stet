@@ -61,11 +61,12 @@ fn rule_lines() -> List<(Text, Text)> {
     ("", "Each dock has {game.rounds} turns, and makes one move in each:"),
     ("Replace", "Swap a plank in your hull for a new one from the mill."),
     ("Salvage", "Haul the whole heap to your rack."),
-    ("Fit", "Lay a plank from your rack in any berth, or one from the mill"),
-    ("", "in an empty berth. Whatever leaves a hull goes on the heap."),
+    ("Fit", "Lay a plank from your rack in any berth that isn't rotten, or"),
+    ("", "one from the mill in an empty berth."),
+    ("", "Whatever leaves a hull goes on the heap."),
     ("", ""),
-    ("Rot", "The repair dock must replace {rot.quota} rotten planks, and {rot.showing} show at"),
-    ("", "a time. Its other turns are spare, to use when it likes."),
+    ("Rot", "The repair dock must replace {rot.quota} rotten planks, and up to {rot.showing}"),
+    ("", "show at once. Its other turns are spare, to use when it likes."),
     ("", ""),
     ("Dame Oakum", "counts the original planks in each hull."),
     ("Bosun Tenon", "counts the planks in each hull's largest section, wherever it"),
