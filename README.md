@@ -43,7 +43,7 @@ shows how a move would change the counts before you make it. q quits, and nothin
 
 **Moves**
 - The docks take turns. Every legal move is accepted, and no other. A refused move changes nothing
-  in the contest, and the reason that's picked for it is true.
+  in the contest, and the reason that's handed to the screen for it is true.
 - Until the last turn there's always a legal move, and by then the repair dock has replaced all
   that it owed. Only a new plank in one of its rotten berths counts toward that.
 - Only a plank that has never left its berth can rot. The rot stays put until it's replaced or

@@ -104,6 +104,9 @@ pub fn Bout.try_move(edit self, move: Move) {
     @follows(old self, @player, outcome(old @game, move, old @luck)) and @refusal is none
   }
 
+  // The reason that's kept for the screen is this move's own.
+  claim if (old self).is_players_turn() { @refusal == (old @game).refusal(move) }
+
   // The rival learns nothing from a try but what it does to the game.
   claim identical(@rival_luck, old @rival_luck)
 

@@ -230,6 +230,7 @@ pub fn Game.play(edit self, move: Move, edit rng: Rng) -> Deed {
   claim never panics
   claim fails == ((old self).refusal(move) is not none)
   claim succeeds == (old self).allows(move)
+  claim if fails Refusal(reason) { (old self).refusal(move) == reason }
 
   // **A refusal costs nothing.**
   claim if fails { identical(self, old self) and identical(rng, old rng) }
