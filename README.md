@@ -47,7 +47,8 @@ shows how a move would change the counts before you make it. q quits, and nothin
 - Until the last turn there's always a legal move, and by then the repair dock has replaced all
   that it owed. Only a new plank in one of its rotten berths counts toward that.
 - Only a plank that has never left its berth can rot. The rot stays put until it's replaced or
-  nothing more is owed. Until then three planks show it, unless no sound one is left.
+  nothing more is owed. Until then three planks show it, unless fewer than that have never
+  left their berths.
 
 **Judges**
 - Each judge's count is the one in the table, and they vote for a dock just when its count is

@@ -59,6 +59,7 @@ pub table Refusal  | message: Str {
 pub fn Game.new(edit rng: Rng) -> Game {
   // **The deal.** The whole ship is in the repair dock, and the only other planks are at the mill.
   claim result.turns_taken == 0 and result.rot.owed == rot.quota
+  claim every berth: Berth { result.rot.threatens(berth) }
   claim result.places.size == berth_count + mill_stock
   claim every id in 0..result.places.size {
     result.places[id] == if id < berth_count { :hull(:repair, id) } else { :mill }
@@ -265,6 +266,16 @@ pub fn Game.play(edit self, move: Move, edit rng: Rng) -> Deed {
   }
 
   claim (old self).mover() is :repair or identical(@rot, old @rot)
+
+  // While anything is owed, a berth is safe from rot just when it has been worked on, and one
+  // that's rotten stays so until then.
+  claim if succeeds and @rot.owed > 0 {
+    every berth: Berth {
+      is_worked_on = (old self).mover() is :repair and move is :lay(_, at) and at == berth
+      @rot.threatens(berth) == ((old @rot).threatens(berth) and not is_worked_on)
+        and (is_worked_on or @rot.rotten.has(berth) or not (old @rot).rotten.has(berth))
+    }
+  }
 
   if @refusal(move) is some(reason) { fail reason }
   match move {

@@ -21,6 +21,7 @@ pub type Rot {
 pub fn Rot.new(edit rng: Rng) -> Rot {
   claim result.owed == quota and result.untouched() == berth_count
   claim result.rotten.size == showing
+  claim every berth: Berth { result.threatens(berth) }
 
   var berths: List<Berth> = List.filled_by(berth_count, berth => berth)
   rng.shuffle(edit berths)
@@ -43,6 +44,11 @@ pub fn Rot.take_out(edit self, berth: Berth, edit rng: Rng) {
   claim not @threatens(berth)
   claim every other: Berth {
     if @threatens(other) { (old self).threatens(other) }
+  }
+
+  // No other berth is spared while anything is owed.
+  claim every other: Berth {
+    if (old self).threatens(other) { other == berth or @owed == 0 or @threatens(other) }
   }
 
   // Rot stays where it is until it's cut out, and spreads only then.
