@@ -3,11 +3,16 @@
 ## Open questions about the spec
 - **What keeps an "old neighbor"?** Two original planks are joined if they touch now, side by side
   or one above the other, and touched on the original ship. Which side they touch on doesn't
-  matter, so a section that's rebuilt mirrored or turned counts as well as one that's moved.
+  matter, so a section that's rebuilt mirrored or turned counts as well as one that's moved. So
+  does one that's bent: the top row, ABCDE, still counts five as a zigzag. The stricter reading is
+  that a section has to keep its shape.
 - **What if a judge's test is level?** That judge abstains, since any tie-break would be a second
   test. So a contest can be drawn.
 - **Why would the repair dock give up a plank?** The spec doesn't say, and a dock that kept them all
   would always win. So planks rot, and it has to replace a set number of them.
+- **Must every plank be in sight?** A heap or a rack that overflows its row is cut short, with a
+  count of the rest. Tab scrolls my own rack, but nothing scrolls the heap or the rival's, though
+  the rival knows what's in them. Showing them all would take a taller screen, or a key to scroll.
 
 ## Rules that must always hold
 1. Every plank is in exactly one place, and no berth holds two.

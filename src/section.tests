@@ -19,6 +19,10 @@ test "a section counts wherever it's rebuilt, even mirrored or turned" {
   ) == "ABCF"
 }
 
+test "a section that's bent into another shape still counts" {
+  expect largest_of("AB.../.C.../.DE..") == "ABCDE"
+}
+
 test "a new plank doesn't bridge a gap" { expect largest_of("A+CDE/F+HIJ/K+MNO") == "CDEHIJMNO" }
 
 test "planks that touch only now, or touched only then, aren't joined" {
