@@ -60,8 +60,8 @@ shows how a move would change the counts before you make it. q quits, and nothin
 
 **The rival**
 - It always finds a legal move, and makes just that one, in its own dock, by the same rules as you.
-- Its move never changes the berth that you're pointing at and the plank that you've picked, so
-  long as that plank is still in your reach.
+- So long as the plank that you've picked is still in your reach, the rival's move leaves it picked,
+  and leaves your cursor where it was.
 - Its choice depends only on how the contest stands, its skill and its own luck. It never reads the
   luck that decides the mill and the rot, and its thinking uses none of that up.
 
