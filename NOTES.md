@@ -1,18 +1,7 @@
 # Notes
 
 ## Open questions about the spec
-- **What keeps an "old neighbor"?** Two original planks are joined if they touch now, side by side
-  or one above the other, and touched on the original ship. Which side they touch on doesn't
-  matter, so a section that's rebuilt mirrored or turned counts as well as one that's moved. So
-  does one that's bent: the top row, ABCDE, still counts five as a zigzag. The stricter reading is
-  that a section has to keep its shape.
-- **What if a judge's test is level?** That judge abstains, since any tie-break would be a second
-  test. So a contest can be drawn.
-- **Why would the repair dock give up a plank?** The spec doesn't say, and a dock that kept them all
-  would always win. So planks rot, and it has to replace a set number of them.
-- **Must every plank be in sight?** A heap or a rack that overflows its row is cut short, with a
-  count of the rest. Tab scrolls my own rack, but nothing scrolls the heap or the rival's, though
-  the rival knows what's in them. Showing them all would take a taller screen, or a key to scroll.
+None.
 
 ## Rules that must always hold
 1. Every plank is in exactly one place, and no berth holds two.
@@ -23,8 +12,14 @@
 5. The rival plays by my rules. It can't touch my hull or my rack, or see what's coming.
 6. A move that's refused costs me nothing.
 7. There's always a move to make, and after the last turn each judge explains their choice.
+8. In a match, each judge goes only by their own counts, and each ship counts once, for whoever
+   built it.
+9. Every rule of a contest holds in both legs of a match.
+10. With the same seed and moves, a single contest plays out as it did before there were matches.
 
 ## Other rules that a user would notice
+- A section counts whether it's rebuilt mirrored, turned or bent: the top row, ABCDE, still counts
+  five as a zigzag.
 - An original plank with no old neighbor is a section of one. A new plank is never part of a
   section, and doesn't bridge a gap in one.
 - Nobody can pass, and a plank in a hull can't be moved to another berth except by way of the heap.
@@ -35,6 +30,19 @@
 - The plank that I've picked stays picked while the rival moves. If it takes that one, the first
   plank at the mill is picked instead.
 - If the heap or a rack has too many planks for its row, the screen shows a stretch of them,
-  including the chosen one, and counts the rest.
+  including the chosen one, and counts the rest. Nothing scrolls the heap or the rival's rack.
 - The repair dock moves first in each round. The contest waits while the rules are open, or while
   the window is too small.
+- The plank that the rival has just laid is marked until I move, and its line names the berth. A
+  refused move leaves the mark, and a hearing has none.
+- The choice between a single contest and a match lasts until I change it or quit.
+- Both legs of a match open with the same ship, rot and mill. After that the mill and the rot are
+  drawn afresh, and only the counts carry over. The same seed and moves give the same match.
+- Only n goes on from a leg's result, or from the match's. Who won a leg counts for nothing.
+- The second leg shows each judge's totals, what my move would do to them, and who leads, both with
+  each judge and in votes. To make room, each judge's test is cut to one word there.
+- In a match, the journeyman and the master play for the totals, even at the cost of a leg. With the
+  match's last move they win if any legal move would, and otherwise draw if any would.
+- From a match's start until its final result, q asks first, and the match waits. Only a small y
+  quits. Any other key, even Ctrl-Z, goes back and does nothing else, and a paste is ignored.
+  Ctrl-C, and q in a window that's too small, quit at once.
