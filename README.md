@@ -9,8 +9,8 @@ discarded planks are assembled in another. You run one dock and the computer run
     tmp/main --seed 5   # the same moves then give the same contests
 
 ## How to play
-Press 1 for the repair dock, or 2 for the rebuilding dock, which is a little easier. Tab chooses
-among three rivals, and ? shows the rules and what the marks mean. Each turn is one move:
+Press 1 for the repair dock, or 2 for the rebuilding dock. Tab chooses among three rivals, and ?
+shows the rules and what the marks mean. Each turn is one move:
 
 | Move | What it does | Keys |
 |-|-|-|
@@ -30,6 +30,9 @@ snatch the heap or mend its paint. So the rebuilder has to judge how long to let
 
 Each votes for the higher count, or abstains if they're level, and the most votes win. The screen
 shows how a move would change the counts before you make it. q quits, and nothing is saved.
+
+The plank that the rival has just laid has ◤ ◥ ◣ ◢ at its corners until you move, and the rival's
+line names the berth. Berths run from a to o, along each row from the top left.
 
 ## What's proved
 **Planks**

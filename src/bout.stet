@@ -6,7 +6,7 @@ import ./judges { Exhibit, Judge }
 import ./rival { Skill }
 import ./ship { Berth, Dock, Plank }
 
-pub data Turn { dock: Dock, deed: Deed }
+pub data Turn { dock: Dock, move: Move, deed: Deed }
 
 // Once the contest is over, the judges speak in turn, and then the result is announced.
 pub type Hearing = speaking(Judge) | announced
@@ -42,6 +42,12 @@ pub fn Bout.is_players_turn(self) -> Bool { not @game.is_over() and @game.mover(
 
 pub fn Bout.is_rivals_turn(self) -> Bool { not @game.is_over() and @game.mover() != @player }
 
+// Returns where the rival has just laid a plank, or none if it salvaged or the player has moved.
+pub fn Bout.rivals_berth(self) -> Berth? {
+  turn = try @history.last()
+  if turn.dock != @player and turn.move is :lay(_, berth) { berth } else { none }
+}
+
 // Steps through the planks in reach, and goes around at either end.
 pub fn Bout.choose_next(edit self, step: Int) {
   planks = @game.planks_in_reach(@player)
@@ -75,11 +81,11 @@ pub fn Bout.preview(self) -> Preview? {
 }
 
 // How things stand after a move. Only claims use this.
-data Outcome { game: Game, luck: Rng, deed: Deed }
+data Outcome { game: Game, luck: Rng, move: Move, deed: Deed }
 
 fn outcome(take game: Game, move: Move, take luck: Rng) -> Outcome? {
   deed = game.play(move, edit luck) catch _ { return none }
-  Outcome { game, luck, deed }
+  Outcome { game, luck, move, deed }
 }
 
 // Whether this is `before` after just that one move, with the move recorded under that dock.
@@ -88,7 +94,7 @@ spec fn Bout.follows(self, before: Bout, dock: Dock, after: Outcome?) -> Bool {
     and before.game.mover() == dock
     and identical(@game, made.game)
     and identical(@luck, made.luck)
-    and @history == before.history + [Turn { dock, deed: made.deed }]
+    and @history == before.history + [Turn { dock, move: made.move, deed: made.deed }]
     and @player == before.player
     and @skill == before.skill
 }
@@ -116,7 +122,7 @@ pub fn Bout.try_move(edit self, move: Move) {
     return
   }
 
-  @history.push(Turn { dock: @player, deed })
+  @history.push(Turn { dock: @player, move, deed })
   @refusal = none
 
   // An original plank on the rack is the likeliest next choice.
@@ -149,7 +155,7 @@ pub fn Bout.take_rivals_turn(edit self) {
 
   move = rival.choose(@game, @skill, edit @rival_luck)
   deed = @game.play(move, edit @luck) catch _ { panic("the rival only chooses legal moves") }
-  @history.push(Turn { dock: @player.other(), deed })
+  @history.push(Turn { dock: @player.other(), move, deed })
 
   planks = @game.planks_in_reach(@player)
   if not planks.has(@chosen) { @chosen = planks[0] }

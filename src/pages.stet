@@ -78,6 +78,7 @@ fn rule_lines() -> List<(Text, Text)> {
     ("##A##  # 7 #", "An original plank has a letter, and a new one has a number."),
     ("#!A!#  # 7 x", "A rotten plank, and one with the wrong paint for its berth."),
     (" #a#    ═ ─", "An empty berth and its paint, and joints (═ in the largest)."),
+    ("◤ ◥  ◣ ◢", "Corners mark the plank your rival just laid, until you move."),
   ]
 }
 

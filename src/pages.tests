@@ -20,3 +20,7 @@ table warning_of(refusal: Refusal) -> Str {
 test "the page gives the rule behind every refusal" {
   expect rules_text().contains(warning_of(each(Refusal.all)))
 }
+
+test "the page explains the mark on the rival's plank" {
+  expect rules_text().contains("◤ ◥ ◣ ◢ Corners mark the plank your rival just laid")
+}

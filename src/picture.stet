@@ -23,6 +23,7 @@ const outline_style = Style { color: :numbered(137) }
 const water_style = Style { color: :numbered(31) }
 const rot_style = Style { color: :red, bold: true }
 const cursor_style = Style { color: :yellow, bold: true }
+const just_laid_style = Style { color: :cyan, bold: true }
 
 // Black text on a band of color, whatever the terminal's own background is. It's drawn in reverse
 // so that it's still a band where colors are turned off.
@@ -71,7 +72,7 @@ fn draw_berth(edit frame: Frame, berth: Berth, plank: Plank?, wanted: Paint) {
   }
 
   look = look_of(wanted)
-  letter = Plank { id: berth, paint: wanted }.name().lower_ascii()
+  letter = ship.berth_name(berth)
   frame.put(column, row, " {look.mark}{letter}{look.mark} ", Style {
     color: :numbered(look.weathered),
   })
@@ -116,12 +117,20 @@ pub fn mark_ignored(edit picture: Frame, berth: Berth, plank: Plank) {
 }
 
 // The corners fall between the joints, so they hide none.
-pub fn mark_cursor(edit picture: Frame, berth: Berth) {
+fn mark_corners(edit picture: Frame, berth: Berth, marks: [Str; 4], style: Style) {
   (column, row) = corner_of(berth)
-  picture.put(column - 1, row - 1, "┏", cursor_style)
-  picture.put(column + plank_width, row - 1, "┓", cursor_style)
-  picture.put(column - 1, row + 1, "┗", cursor_style)
-  picture.put(column + plank_width, row + 1, "┛", cursor_style)
+  picture.put(column - 1, row - 1, marks[0], style)
+  picture.put(column + plank_width, row - 1, marks[1], style)
+  picture.put(column - 1, row + 1, marks[2], style)
+  picture.put(column + plank_width, row + 1, marks[3], style)
+}
+
+pub fn mark_cursor(edit picture: Frame, berth: Berth) {
+  mark_corners(edit picture, berth, ["┏", "┓", "┗", "┛"], cursor_style)
+}
+
+pub fn mark_just_laid(edit picture: Frame, berth: Berth) {
+  mark_corners(edit picture, berth, ["◤", "◥", "◣", "◢"], just_laid_style)
 }
 
 pub fn hoist_pennant(edit picture: Frame) {

@@ -20,6 +20,9 @@ pub fn berth_at(column: Int, row: Int) -> Berth? {
   if 0 <= column < columns and 0 <= row < rows { row * columns + column } else { none }
 }
 
+// A berth has the letter of the plank that began there, in lower case.
+pub fn berth_name(berth: Berth) -> Text { "{Char(u8('a' + berth))}" }
+
 // Berths touch along a side, and not at a corner.
 pub fn touches(a: Berth, b: Berth) -> Bool {
   claim result == ((a - b).abs() == columns or ((a - b).abs() == 1 and max(a, b) % columns != 0))

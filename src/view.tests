@@ -1,6 +1,7 @@
 import random
 import ./eye { Theme, contrast, easy_to_read }
 import ./helpers { play_at_random }
+import ./reader { Screen }
 import ./rival { Skill }
 import ./ship { Dock }
 
@@ -60,7 +61,7 @@ test "a plank that's picked while the rival thinks is still picked once it has m
   var player = player_at(:rebuild)
   player.app.bout = Bout.new(2, :rebuild, :apprentice)
   expect player.press("\t").contains("Mill %1[#2]")
-  expect player.wait().contains("Your rival replaced original white C with new white 1.")
+  expect player.wait().contains("Your rival replaced original white C with new white 1 at berth c.")
   expect player.press("\r").contains("You fitted new red 2.")
 }
 
@@ -94,6 +95,30 @@ test "Tab and Shift-Tab reach every plank at the mill and on the rack, and Enter
   _ = player.press("{key.repeat(presses)}jl\r")
   expect player.bout().game.hull(:rebuild)[6]
     == planks[(first + step * presses).floor_mod(planks.size)]
+}
+
+test "the rival's plank is marked until I move, and its berth is named" {
+  var player = Player { app: App.new(5) }
+  expect player.press("1\r").contains("You replaced original white J with new white 1.")
+  expect player.wait().contains("Your rival fitted new gold 3 at berth j.")
+  for keys in ["", "h", "\t"] {
+    _ = player.press(keys)
+    half = Screen(player.frame()).under(:rebuild)
+    expect half.near(9, -1, -1, 7) == "◤     ◥" and half.near(9, 0, 0, 5) == "= 3 x"
+  }
+
+  expect not player.press("s").contains("◤")
+  expect player.wait().contains("◤")
+  expect player.press("s").contains("nothing on the heap") and player.look().contains("◤")
+}
+
+test "no plank is marked after the rival salvages" {
+  var player = player_at(:repair)
+  while not player.wait().contains("Your rival salvaged") {
+    if edit player.app.bout is some(current) { current.try_move(current.game.legal_moves()[1]) }
+  }
+
+  expect player.bout().is_players_turn() and not player.look().contains("◤")
 }
 
 test "a refusal is explained" {

@@ -1,6 +1,6 @@
 // The screen while a contest is on: both docks, the loose planks, and how the judges stand.
 import extra/tui { Frame, Run, Style }
-import ./bout { Bout }
+import ./bout { Bout, Turn }
 import ./game
 import ./judges { Exhibit, Judge }
 import ./picture
@@ -52,7 +52,12 @@ fn draw_docks(edit frame: Frame, bout: Bout) {
       for berth in bout.game.rot.rotten { picture.mark_rot(edit vessel, berth) }
     }
 
-    if dock == bout.player { picture.mark_cursor(edit vessel, bout.cursor) }
+    if dock == bout.player {
+      picture.mark_cursor(edit vessel, bout.cursor)
+    } else if bout.rivals_berth() is some(berth) {
+      picture.mark_just_laid(edit vessel, berth)
+    }
+
     draw_dock(edit frame, dock, bout.player, vessel)
   }
 
@@ -98,10 +103,17 @@ fn draw_judges(edit frame: Frame, now: Exhibit, next: Exhibit?) {
   frame.put_frame(60, judges_row + 1, picture.pattern_picture(now.pattern))
 }
 
+fn news(turn: Turn, player: Dock) -> Run {
+  deed = words.deed_text(turn.deed, is_done: true)
+  if turn.dock == player { return Run { text: "You {deed}.", style: muted } }
+
+  place = if turn.move is :lay(_, berth) { " at berth {ship.berth_name(berth)}" } else { "" }
+  Run { text: "Your rival {deed}{place}." }
+}
+
 fn draw_history(edit frame: Frame, bout: Bout) {
   for index, turn in bout.history.last_items(2) {
-    (who, style) = if turn.dock == bout.player { ("You", muted) } else { ("Your rival", Style {}) }
-    frame.put(1, news_row + index, "{who} {words.deed_text(turn.deed, is_done: true)}.", style)
+    frame.put_row(1, news_row + index, [news(turn, bout.player)])
   }
 }
 

@@ -127,6 +127,33 @@ test "each score, and its preview, is under the right dock" (seed: u64, player: 
   })
 }
 
+// Finds the plank that the rival laid on one of the last two turns, by looking in its hull.
+fn berth_filled(bout: Bout, turn: Int) -> Int? {
+  match bout.history[turn].deed {
+    :replaced(laid, _) | :fitted(laid, _) => bout.game.hull(bout.player.other()).find(laid)
+    :salvaged(_) => none
+  }
+}
+
+test "just the plank that the rival has just laid is marked" (seed: u64, player: Dock) {
+  set_time_limit(120s)
+  watch(seed, player, (shown, bout) => {
+    turn = bout.game.turns_taken
+    marked = if bout.is_players_turn() and turn > 0 { berth_filled(bout, turn - 1) } else { none }
+    for (corner, across, down) in [("◤", -1, -1), ("◥", 5, -1), ("◣", -1, 1), ("◢", 5, 1)] {
+      expect shown.lines.join("").count(corner) == if marked is none { 0 } else { 1 }
+      if marked is some(berth) {
+        expect shown.under(player.other()).near(berth, across, down, 1) == corner
+      }
+    }
+  })
+}
+
+test "the rival's longest line fits" {
+  deed = game.Deed.fitted(Plank { id: 0, paint: :green }, Plank { id: 1, paint: :white })
+  expect news(Turn { dock: :repair, move: :lay(0, 1), deed }, :rebuild).text.size < width
+}
+
 test "the round, the repairs left and the last moves are shown" (seed: u64, player: Dock) {
   set_time_limit(120s)
   var turn = 0
@@ -140,8 +167,16 @@ test "the round, the repairs left and the last moves are shown" (seed: u64, play
 
     var news = List<Text>()
     for past in max(turn - 2, 0)..turn {
-      who = if (past % 2 == 0) == (player is :repair) { "You" } else { "Your rival" }
-      news.push("{who} {words.deed_text(bout.history[past].deed, is_done: true)}.")
+      deed = words.deed_text(bout.history[past].deed, is_done: true)
+      news.push(
+        if (past % 2 == 0) == (player is :repair) {
+          "You {deed}."
+        } else if berth_filled(bout, past) is some(berth) {
+          "Your rival {deed} at berth {"abcdefghijklmno"[berth..berth + 1]}."
+        } else {
+          "Your rival {deed}."
+        }
+      )
     }
 
     news.grow_to(2, "")
