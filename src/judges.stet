@@ -91,7 +91,10 @@ pub fn Exhibit.votes(self) -> Tally {
     result.of_dock(dock) == Judge.all.count(judge => @vote(judge) == dock)
   }
 
-  votes = [@vote(:timber), @vote(:section), @vote(:pattern)]
+  count_votes([@vote(:timber), @vote(:section), @vote(:pattern)])
+}
+
+pub fn count_votes(votes: [Dock?; 3]) -> Tally {
   Tally {
     repair: votes.count(vote => vote == Dock.repair),
     rebuild: votes.count(vote => vote == Dock.rebuild),
