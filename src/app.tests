@@ -1,6 +1,6 @@
 import codec
 import sha256
-import ./helpers { play_at_random }
+import ./helpers { finish_at_random }
 import ./words
 
 // Every plank that's laid or salvaged in a session's first two contests, and where each ends up.
@@ -9,14 +9,7 @@ fn record_of(seed: u64, skill: Skill) -> Text {
   for dock in Dock.all {
     app.start(dock)
     edit bout = app.bout else panic("a contest has started")
-    while not bout.game.is_over() {
-      if bout.is_rivals_turn() {
-        bout.take_rivals_turn()
-      } else {
-        play_at_random(edit bout, edit rng)
-      }
-    }
-
+    finish_at_random(edit bout, edit rng)
     for turn in bout.history { record.add("{words.deed_text(turn.deed, is_done: true)}\n") }
     for built in Dock.all {
       record.add(bout.game.hull(built).map(held => held?.name() else ".").join(" "))

@@ -5,6 +5,7 @@ import ./game { Deed, Game, Move, Refusal }
 import ./judges { Exhibit, Judge }
 import ./rival { Skill }
 import ./ship { Berth, Dock, Plank }
+import ./totals { Scorecard, Stage, Totals }
 
 pub data Turn { dock: Dock, move: Move, deed: Deed }
 
@@ -15,12 +16,15 @@ pub type Bout {
   pub readonly game: Game,
   pub readonly player: Dock,
   pub readonly skill: Skill,
+  pub readonly stage: Stage,
   pub readonly cursor: Berth,
   pub readonly chosen: Plank,
   pub readonly history: List<Turn> = [],
   // Why the player's last try was refused, until they do something else.
   pub readonly refusal: Refusal? = none,
   pub readonly hearing: Hearing = :speaking(:timber),
+  // Both legs of a match are dealt from this.
+  seed: u64,
   // These are kept apart, so that the rival's imagined contests say nothing about the real one.
   luck: Rng,
   rival_luck: Rng,
@@ -30,12 +34,54 @@ pub type Bout {
   // The chosen plank is always at the mill or on the player's rack.
   claim @game.planks_in_reach(@player).has(@chosen)
 
-pub fn Bout.new(seed: u64, player: Dock, skill: Skill) -> Bout {
+// How a seed's contests open. Only claims use this.
+fn opening(seed: u64) -> Game {
   var luck = random.stream(seed, 0)
+  Game.new(edit luck)
+}
+
+pub fn Bout.new(seed: u64, player: Dock, skill: Skill, stage: Stage = :single) -> Bout {
+  // **Both legs open alike,** since the deal depends on the seed alone.
+  claim identical(result.game, opening(seed)) and result.seed == seed
+  claim result.player == player and result.skill == skill and result.stage == stage
+
+  var luck = random.stream(seed, 0), rival_luck = random.stream(seed, 1)
   game = Game.new(edit luck)
+
+  // With the first leg's luck, the mill and the rot would repeat themselves.
+  if stage is :second_leg(_) {
+    (luck, rival_luck) = (random.stream(seed, 2), random.stream(seed, 3))
+  }
+
   cursor = if player is :repair { game.rot.rotten[0] } else { 0 }
   chosen = game.planks_in_reach(player)[0]
-  Bout { game, player, skill, cursor, chosen, luck, rival_luck: random.stream(seed, 1) }
+  Bout { game, player, skill, stage, cursor, chosen, seed, luck, rival_luck }
+}
+
+pub fn Bout.second_leg(self) -> Bout {
+  require @stage is :first_leg and @game.is_over()
+  claim identical(result.game, opening(@seed))
+  claim result.player == @player.other() and result.skill == @skill
+
+  Bout.new(@seed, @player.other(), @skill, :second_leg(Scorecard(@game.exhibit())))
+}
+
+// Returns the match's totals as they stand, or none if this isn't its second leg.
+pub fn Bout.totals(self) -> Totals? { @stage.totals(@game.exhibit()) }
+
+// A judge's count for the ship in one dock. Only claims use this.
+fn Bout.count(self, judge: Judge, dock: Dock) -> Size {
+  judge.score(@game.hull(dock), @game.pattern)
+}
+
+// **Each ship counts once, for whoever built it,** at any point in the second leg.
+pub proof fn each_ship_counts_for_its_builder(first: Bout, second: Bout, judge: Judge) {
+  require first.stage is :first_leg and first.game.is_over()
+  require second.stage == first.second_leg().stage and second.player == first.second_leg().player
+  claim second.totals()?.total(judge, second.player)
+    == first.count(judge, first.player) + second.count(judge, second.player)
+  claim second.totals()?.total(judge, second.player.other())
+    == first.count(judge, first.player.other()) + second.count(judge, second.player.other())
 }
 
 pub fn Bout.is_players_turn(self) -> Bool { not @game.is_over() and @game.mover() == @player }
@@ -97,6 +143,8 @@ spec fn Bout.follows(self, before: Bout, dock: Dock, after: Outcome?) -> Bool {
     and @history == before.history + [Turn { dock, move: made.move, deed: made.deed }]
     and @player == before.player
     and @skill == before.skill
+    and @stage == before.stage
+    and @seed == before.seed
 }
 
 // Makes the player's move, or notes why it's refused. It does nothing out of turn.

@@ -1,4 +1,4 @@
-import ./helpers { play_at_random }
+import ./helpers { finish_at_random, play_at_random }
 
 test "the cursor stops at the edges, and the choice of plank goes around" {
   var bout = Bout.new(1, :rebuild, :apprentice)
@@ -97,4 +97,60 @@ test "the rival's luck isn't the contest's, even at an offset" (seed: u64) {
   var bout = Bout.new(seed, :repair, :apprentice), coming = Set<u64>()
   for _ in 0..200 { coming.add(bout.luck.next()) }
   for _ in 0..200 { expect not coming.has(bout.rival_luck.next()) }
+}
+
+fn finished_first_leg(seed: u64, player: Dock, moves_seed: u64) -> Bout {
+  var bout = Bout.new(seed, player, :apprentice, :first_leg), rng = random.new(moves_seed)
+  finish_at_random(edit bout, edit rng)
+  bout
+}
+
+test "the second leg opens as the first did, with the docks swapped" (seed: u64, player: Dock) {
+  first = Bout.new(seed, player, :apprentice, :first_leg)
+  second = finished_first_leg(seed, player, seed).second_leg()
+  expect second.game.hull(:repair) == ship.original_hull(first.game.pattern)
+  expect second.game.rot.rotten == first.game.rot.rotten and second.game.rot.owed == 11
+  expect second.game.planks_at(:mill) == first.game.planks_at(:mill)
+  expect second.game.hull(:rebuild) == ship.empty_hull and second.game.planks_at(:heap).is_empty()
+  expect Dock.all.all(dock => second.game.planks_at(:rack(dock)).is_empty())
+  expect second.player != player and second.is_rivals_turn() == (player is :repair)
+  expect second.history.is_empty() and second.hearing == :speaking(:timber)
+}
+
+test "only the counts carry over to the second leg" (seed: u64, player: Dock, other: u64) {
+  var one = finished_first_leg(seed, player, seed).second_leg(), one_rng = random.new(seed)
+  var another = finished_first_leg(seed, player, other).second_leg(), another_rng = random.new(seed)
+  finish_at_random(edit one, edit one_rng)
+  finish_at_random(edit another, edit another_rng)
+  expect one.history == another.history
+}
+
+// Returns the paint of plank 3 and the berth that rots next, after the same first move.
+fn first_draws(take bout: Bout) -> (ship.Paint, Berth) {
+  _ = bout.game.play(:lay(15, bout.game.rot.rotten[0]), edit bout.luck)
+  (bout.game.plank(17).paint, bout.game.rot.rotten[2])
+}
+
+test "the mill and the rot repeat themselves in the second leg only by chance" {
+  set_time_limit(120s)
+  var same_paint = 0, same_rot = 0
+  for seed in 0..600 {
+    first = first_draws(Bout.new(u64(seed), :repair, :apprentice, :first_leg))
+    second = first_draws(finished_first_leg(u64(seed), :repair, 0).second_leg())
+    if first.0 == second.0 { same_paint += 1 }
+    if first.1 == second.1 { same_rot += 1 }
+  }
+
+  // One in five and one in twelve, to within three standard deviations.
+  expect (same_paint - 120).abs() <= 29 and (same_rot - 50).abs() <= 20
+}
+
+test "no luck in a match is used twice, even at an offset" (seed: u64, card: Scorecard) {
+  var drawn = Set<u64>()
+  for stage in [Stage.first_leg, :second_leg(card)] {
+    var bout = Bout.new(seed, :repair, :apprentice, stage)
+    for _ in 0..200 { drawn.extend([bout.luck.next(), bout.rival_luck.next()]) }
+  }
+
+  expect drawn.size == 800
 }

@@ -29,3 +29,14 @@ pub fn play_at_random(edit bout: Bout, edit rng: Rng) {
     bout.try_move(if rng.below(4) == 0 { :salvage } else { bout.aimed_move() })
   }
 }
+
+// Plays a contest to its end, with the player moving at random.
+pub fn finish_at_random(edit bout: Bout, edit rng: Rng) {
+  while not bout.game.is_over() {
+    if bout.is_rivals_turn() {
+      bout.take_rivals_turn()
+    } else {
+      play_at_random(edit bout, edit rng)
+    }
+  }
+}

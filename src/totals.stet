@@ -31,7 +31,16 @@ pub fn Scorecard.count(self, judge: Judge, dock: Dock) -> Count {
   if dock is :repair { @repaired[Int(judge)] } else { @rebuilt[Int(judge)] }
 }
 
+// What a contest is played for. The second leg of a match carries the counts from the first.
+pub type Stage = single | first_leg | second_leg(Scorecard)
+
 pub data Totals { first: Scorecard, second: Scorecard }
+
+// Returns the totals if the contest were to end with this exhibit, or none outside a second leg.
+pub fn Stage.totals(self, exhibit: Exhibit) -> Totals? {
+  :second_leg(first) = self else return none
+  Totals { first, second: Scorecard(exhibit) }
+}
 
 // Returns a judge's counts for one shipwright's ships, in the order that they were built.
 pub fn Totals.counts(self, judge: Judge, shipwright: Dock) -> (Count, Count) {
