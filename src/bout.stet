@@ -4,13 +4,18 @@ import random { Rng }
 import ./game { Deed, Game, Move, Refusal }
 import ./judges { Exhibit, Judge }
 import ./rival { Skill }
-import ./ship { Berth, Dock, Plank }
+import ./ship { Berth, Dock, Pattern, Plank }
 import ./totals { Scorecard, Stage, Totals }
 
 pub data Turn { dock: Dock, move: Move, deed: Deed }
 
 // Once the contest is over, the judges speak in turn, and then the result is announced.
 pub type Hearing = speaking(Judge) | announced
+
+pub fn Hearing.next(self) -> Hearing {
+  :speaking(judge) = self else return :announced
+  if Judge.all.get(Int(judge) + 1) is some(next) { :speaking(next) } else { :announced }
+}
 
 pub type Bout {
   pub readonly game: Game,
@@ -212,6 +217,21 @@ pub fn Bout.take_rivals_turn(edit self) {
 pub fn Bout.hear_next(edit self) {
   require @game.is_over()
 
-  :speaking(judge) = @hearing else return
-  @hearing = if Judge.all.get(Int(judge) + 1) is some(next) { :speaking(next) } else { :announced }
+  @hearing = @hearing.next()
+}
+
+// The final hearing of a match. `player` is the dock that they ran in the second leg.
+pub data Finale {
+  totals: Totals,
+  player: Dock,
+  pattern: Pattern,
+  hearing: Hearing = :speaking(:timber),
+}
+
+pub fn Bout.finale(self) -> Finale {
+  require @stage is :second_leg(_) and @game.is_over()
+  claim result.totals == @totals() and result.player == @player
+
+  totals = @totals() else panic("a second leg has totals")
+  Finale { totals, player: @player, pattern: @game.pattern }
 }

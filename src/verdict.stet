@@ -10,7 +10,7 @@ import ./yard
 const speeches_row = 12
 const speech_rows = 3
 
-table creed(judge: Judge) -> Str {
+pub table creed(judge: Judge) -> Str {
   :timber  => "A ship is her timber, however it's stacked."
   :section => "A ship is what has held together."
   :pattern => "Wood comes and goes. A ship is her design."
@@ -45,7 +45,7 @@ fn reason_to_abstain(judge: Judge, score: Size) -> Text {
   }
 }
 
-data Speech { finding: Text, reason: Text }
+pub data Speech { finding: Text, reason: Text }
 
 fn speech(exhibit: Exhibit, judge: Judge) -> Speech {
   winner = exhibit.vote(judge) else {
@@ -60,11 +60,11 @@ fn speech(exhibit: Exhibit, judge: Judge) -> Speech {
 }
 
 fn result_text(votes: Tally, player: Dock) -> Text {
-  winner = votes.leader()
-    else return "It's a draw, {votes.repair} to {votes.rebuild}. The harbor will argue about it for years."
+  count = words.vote_count(votes)
+  winner =
+    votes.leader() else return "It's a draw, {count}. The harbor will argue about it for years."
 
   who = if winner == player { "You win" } else { "Your rival wins" }
-  count = "{votes.of_dock(winner)} to {votes.of_dock(winner.other())}"
   "{who}, {count}. The old name goes to {words.ship_title(winner)}."
 }
 
@@ -86,14 +86,19 @@ fn vessel(exhibit: Exhibit, dock: Dock, hearing: Hearing) -> Frame {
   frame
 }
 
-fn draw_speech(edit frame: Frame, exhibit: Exhibit, judge: Judge) {
+pub fn draw_speech(edit frame: Frame, judge: Judge, said: Speech) {
   row = speeches_row + speech_rows * Int(judge)
-  said = speech(exhibit, judge)
   frame.put(1, row, "{words.judge_name(judge)}: ", yard.accent)
   frame.append(said.finding, yard.bold)
   for index, line in tui.wrap([Run { text: said.reason }], yard.width - 4) {
     frame.put_row(3, row + 1 + index, line)
   }
+}
+
+// `next` says where n leads.
+pub fn draw_result(edit frame: Frame, text: Str, next: Str) {
+  frame.put(1, yard.height - 2, " {text} ", picture.band(yard.accent.color, bold: true))
+  yard.draw_keys(edit frame, [("n", next), ("q", "quit")])
 }
 
 pub fn screen(bout: Bout) -> Frame {
@@ -105,14 +110,12 @@ pub fn screen(bout: Bout) -> Frame {
   }
 
   for judge in Judge.all {
-    draw_speech(edit frame, exhibit, judge)
+    draw_speech(edit frame, judge, speech(exhibit, judge))
     if bout.hearing == :speaking(judge) { break }
   }
 
   if bout.hearing is :announced {
-    style = picture.band(yard.accent.color, bold: true)
-    frame.put(1, yard.height - 2, " {result_text(exhibit.votes(), bout.player)} ", style)
-    yard.draw_keys(edit frame, [("n", "new contest"), ("q", "quit")])
+    draw_result(edit frame, result_text(exhibit.votes(), bout.player), "new contest")
   } else {
     yard.draw_keys(edit frame, [("Enter", "go on"), ("q", "quit")])
   }

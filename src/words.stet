@@ -1,6 +1,6 @@
 // What the screen says about the docks, the moves and the judges.
 import ./game { Deed }
-import ./judges { Judge }
+import ./judges { Judge, Tally }
 import ./ship { Dock, Plank }
 
 pub table dock_title(dock: Dock) -> Str {
@@ -23,6 +23,11 @@ pub table published_test(judge: Judge) -> Str {
 pub table ship_title(dock: Dock) -> Str {
   :repair  => "the repaired ship"
   :rebuild => "the rebuilt ship"
+}
+
+// The higher number comes first.
+pub fn vote_count(votes: Tally) -> Text {
+  "{max(votes.repair, votes.rebuild)} to {min(votes.repair, votes.rebuild)}"
 }
 
 fn plank_title(plank: Plank) -> Text {

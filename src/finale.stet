@@ -1,0 +1,70 @@
+// The screen after a match's second leg, where each judge adds up their counts and votes.
+import extra/tui { Frame }
+import ./bout { Finale }
+import ./judges { Judge, Tally }
+import ./picture
+import ./ship { Dock }
+import ./totals { Totals }
+import ./verdict { Speech }
+import ./words
+import ./yard
+
+// One shipwright's two counts and their total, as each judge would put it.
+fn sum_text(totals: Totals, judge: Judge, shipwright: Dock) -> Text {
+  (first, second) = totals.counts(judge, shipwright)
+  total = totals.total(judge, shipwright)
+  match judge {
+    :timber => "{first} and then {second}, making {total}"
+    :section => "{first} and then {second}, so that's {total}"
+    :pattern => "{first} and then {second}, a sum of {total}"
+  }
+}
+
+fn reason(totals: Totals, judge: Judge, player: Dock) -> Text {
+  (mine, rivals) = (sum_text(totals, judge, player), sum_text(totals, judge, player.other()))
+  match judge {
+    :timber => "Of her own planks you had {mine}. Your rival had {rivals}."
+    :section => "Your best sections ran to {mine}. Your rival's ran to {rivals}."
+    :pattern => "Your paint scored {mine}. Your rival's scored {rivals}."
+  }
+}
+
+fn speech(totals: Totals, judge: Judge, player: Dock) -> Speech {
+  finding = match totals.vote(judge) {
+    none => "The totals are level, so I abstain."
+    some(winner) => if winner == player { "I vote for you." } else { "I vote for your rival." }
+  }
+
+  Speech { finding, reason: "{verdict.creed(judge)} {reason(totals, judge, player)}" }
+}
+
+fn result_text(votes: Tally, player: Dock) -> Text {
+  winner = votes.leader() else return "The match is drawn, {words.vote_count(votes)}."
+  who = if winner == player { "You win" } else { "Your rival wins" }
+  "{who} the match, {words.vote_count(votes)}."
+}
+
+pub fn screen(finale: Finale) -> Frame {
+  var frame = Frame.new((yard.width, yard.height))
+  yard.draw_title(edit frame, "The final hearing")
+  frame.put_frame(21, 1, picture.ship_picture(ship.original_hull(finale.pattern), finale.pattern))
+  (first, second) = (words.ship_title(finale.player.other()), words.ship_title(finale.player))
+  frame.put(6, 10, "You built {first} in leg 1, and {second} in leg 2.", yard.muted)
+
+  for judge in Judge.all {
+    verdict.draw_speech(edit frame, judge, speech(finale.totals, judge, finale.player))
+    if finale.hearing == :speaking(judge) { break }
+  }
+
+  if finale.hearing is :announced {
+    verdict.draw_result(
+      edit frame,
+      result_text(finale.totals.votes(), finale.player),
+      "title screen",
+    )
+  } else {
+    yard.draw_keys(edit frame, [("Enter", "go on"), ("q", "quit")])
+  }
+
+  frame
+}
