@@ -8,7 +8,7 @@ fn record_of(seed: u64, skill: Skill) -> Text {
   var app = App { ..App.new(seed), skill }, rng = random.new(seed), record = ""
   for dock in Dock.all {
     app.start(dock)
-    edit bout = app.bout else panic("a contest has started")
+    :contest(bout) = edit app.scene else panic("a contest has started")
     finish_at_random(edit bout, edit rng)
     for turn in bout.history { record.add("{words.deed_text(turn.deed, is_done: true)}\n") }
     for built in Dock.all {

@@ -44,7 +44,8 @@ test "--seed decides the deal" {
   Stdin.after(2s, "q")
   var app = App.new(5)
   app.start(:repair)
-  deed = app.bout?.preview()?.deed else panic("the first move can be previewed")
+  :contest(bout) = app.scene else panic("a contest has started")
+  deed = bout.preview()?.deed else panic("the first move can be previewed")
   expect main() == 0 and Stdout.out.contains(words.deed_text(deed, is_done: false))
 }
 

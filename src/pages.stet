@@ -31,7 +31,11 @@ const title_pattern: Pattern = [
   :red,
 ]
 
-pub fn title(chosen: Skill) -> Frame {
+fn append_choice(edit frame: Frame, name: Str, is_chosen: Bool) {
+  if is_chosen { frame.append("[{name}]", yard.bold) } else { frame.append(" {name} ", yard.muted) }
+}
+
+pub fn title(chosen: Skill, is_match: Bool) -> Frame {
   var frame = Frame.new((yard.width, yard.height))
   yard.draw_title(edit frame, "")
   frame.put_frame(21, 2, picture.ship_picture(ship.original_hull(title_pattern), title_pattern))
@@ -43,12 +47,13 @@ pub fn title(chosen: Skill) -> Frame {
   frame.append("Run the rebuilding dock. You make a ship from the leavings.", Style {})
   frame.put(3, 19, "Tab  ", yard.accent)
   frame.append("Your rival: ", Style {})
-  for skill in Skill.all {
-    if skill == chosen {
-      frame.append("[{skill.name}]", yard.bold)
-    } else {
-      frame.append(" {skill.name} ", yard.muted)
-    }
+  for skill in Skill.all { append_choice(edit frame, skill.name, skill == chosen) }
+  frame.put(3, 20, "m    ", yard.accent)
+  frame.append("Play a:     ", Style {})
+  append_choice(edit frame, "single contest", not is_match)
+  append_choice(edit frame, "match", is_match)
+  if is_match {
+    frame.put(8, 21, "1 or 2 picks your first dock. You swap docks for the second leg.", yard.muted)
   }
 
   yard.draw_keys(edit frame, [("?", "rules"), ("q", "quit")])

@@ -4,6 +4,7 @@ import ./bout { Bout, Hearing }
 import ./judges { Exhibit, Judge, Tally }
 import ./picture
 import ./ship { Dock }
+import ./totals { Stage }
 import ./words
 import ./yard
 
@@ -59,13 +60,22 @@ fn speech(exhibit: Exhibit, judge: Judge) -> Speech {
   }
 }
 
-fn result_text(votes: Tally, player: Dock) -> Text {
+fn result_text(votes: Tally, player: Dock, stage: Stage = :single) -> Text {
   count = words.vote_count(votes)
-  winner =
-    votes.leader() else return "It's a draw, {count}. The harbor will argue about it for years."
+  winner = votes.leader() else {
+    what = if stage is :single { "It's" } else { "This leg is" }
+    return "{what} a draw, {count}. The harbor will argue about it for years."
+  }
 
   who = if winner == player { "You win" } else { "Your rival wins" }
-  "{who}, {count}. The old name goes to {words.ship_title(winner)}."
+  what = if stage is :single { "" } else { " this leg" }
+  "{who}{what}, {count}. The old name goes to {words.ship_title(winner)}."
+}
+
+table what_follows(stage: Stage) -> Str {
+  :single        => "new contest"
+  :first_leg     => "second leg"
+  :second_leg(_) => "final hearing"
 }
 
 // While a judge speaks, the planks that they don't count are grayed out.
@@ -104,7 +114,7 @@ pub fn draw_result(edit frame: Frame, text: Str, next: Str) {
 pub fn screen(bout: Bout) -> Frame {
   exhibit = bout.game.exhibit()
   var frame = Frame.new((yard.width, yard.height))
-  yard.draw_title(edit frame, "The hearing")
+  yard.draw_title(edit frame, "{words.leg_prefix(bout.stage)}The hearing")
   for dock in Dock.all {
     yard.draw_dock(edit frame, dock, bout.player, vessel(exhibit, dock, bout.hearing))
   }
@@ -115,7 +125,8 @@ pub fn screen(bout: Bout) -> Frame {
   }
 
   if bout.hearing is :announced {
-    draw_result(edit frame, result_text(exhibit.votes(), bout.player), "new contest")
+    result = result_text(exhibit.votes(), bout.player, bout.stage)
+    draw_result(edit frame, result, what_follows(bout.stage))
   } else {
     yard.draw_keys(edit frame, [("Enter", "go on"), ("q", "quit")])
   }

@@ -42,6 +42,14 @@ test "the result is told from the player's side" {
   expect result_text(Tally { repair: 1, rebuild: 1 }, :repair).starts_with("It's a draw, 1 to 1.")
 }
 
+test "a leg's result can't be taken for the match's, and it fits" {
+  won = result_text(Tally { repair: 2, rebuild: 1 }, :rebuild, :first_leg)
+  drawn = result_text(Tally { repair: 1, rebuild: 1 }, :rebuild, :first_leg)
+  expect won == "Your rival wins this leg, 2 to 1. The old name goes to the repaired ship."
+  expect drawn.starts_with("This leg is a draw, 1 to 1.")
+  expect max(won.size, drawn.size) <= yard.width - 4
+}
+
 test "a judge's uncounted planks are grayed out, and the winner gets a pennant" {
   exhibit = exhibit_of("AB.D./...../.....", "...../...../.....")
   expect vessel(exhibit, :repair, :speaking(:section)).text().contains("##A##═##B##  #c#    D  ")

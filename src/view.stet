@@ -2,7 +2,8 @@
 import extra/term_ui as ui
 import extra/tui { Frame, Key }
 import ./app { App }
-import ./bout { Bout }
+import ./bout { Bout, Finale }
+import ./finale
 import ./pages
 import ./verdict
 import ./yard
@@ -52,18 +53,22 @@ fn show_rules(edit app: App) {
 }
 
 fn show_current(edit app: App) {
-  edit current = app.bout else return show_title(edit app)
-  if not current.game.is_over() { return show_contest(edit current) }
+  match edit app.scene {
+    :title => show_title(edit app)
+    :contest(bout) if bout.game.is_over() => show_hearing(edit bout)
+    :contest(bout) => show_contest(edit bout)
+    :final_hearing(current) => show_final_hearing(edit current)
+  }
 
-  show_hearing(edit current)
-  if current.hearing is :announced and ui.is_pressed(:char('n')) { app.bout = none }
+  if ui.is_pressed(:char('n')) and app.scene.next() is some(next) { app.scene = next }
 }
 
 fn show_title(edit app: App) {
-  show_centered(pages.title(app.skill))
+  show_centered(pages.title(app.skill, app.is_match_chosen))
   if ui.is_pressed(:char('1')) { app.start(:repair) }
   if ui.is_pressed(:char('2')) { app.start(:rebuild) }
   if ui.is_pressed(:tab) { app.choose_next_skill() }
+  if ui.is_pressed(:char('m')) { app.is_match_chosen = not app.is_match_chosen }
 }
 
 fn show_contest(edit bout: Bout) {
@@ -86,4 +91,9 @@ fn show_contest(edit bout: Bout) {
 fn show_hearing(edit bout: Bout) {
   show_centered(verdict.screen(bout))
   if is_confirmed() { bout.hear_next() }
+}
+
+fn show_final_hearing(edit current: Finale) {
+  show_centered(finale.screen(current))
+  if is_confirmed() { current.hearing = current.hearing.next() }
 }

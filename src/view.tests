@@ -10,11 +10,14 @@ type Player { app: App, session: ui.Session = ui.Session.new((80, 24)) }
 
 fn player_at(dock: Dock) -> Player {
   var app = App.new(1)
-  app.bout = Bout.new(1, dock, :apprentice)
+  app.scene = :contest(Bout.new(1, dock, :apprentice))
   Player { app }
 }
 
-fn Player.bout(self) -> Bout { @app.bout else panic("no contest is on") }
+fn Player.bout(self) -> Bout {
+  :contest(bout) = @app.scene else panic("no contest is on")
+  bout
+}
 
 fn Player.frame(edit self) -> Frame {
   @session.render((edit provider) => with ui.View = edit provider { show(edit @app) })
@@ -59,7 +62,7 @@ test "the rival answers after a pause, and keys can't take its turn" {
 
 test "a plank that's picked while the rival thinks is still picked once it has moved" {
   var player = player_at(:rebuild)
-  player.app.bout = Bout.new(2, :rebuild, :apprentice)
+  player.app.scene = :contest(Bout.new(2, :rebuild, :apprentice))
   expect player.press("\t").contains("Mill %1[#2]")
   expect player.wait().contains("Your rival replaced original white C with new white 1 at berth c.")
   expect player.press("\r").contains("You fitted new red 2.")
@@ -115,7 +118,9 @@ test "the rival's plank is marked until I move, and its berth is named" {
 test "no plank is marked after the rival salvages" {
   var player = player_at(:repair)
   while not player.wait().contains("Your rival salvaged") {
-    if edit player.app.bout is some(current) { current.try_move(current.game.legal_moves()[1]) }
+    if edit player.app.scene is :contest(current) {
+      current.try_move(current.game.legal_moves()[1])
+    }
   }
 
   expect player.bout().is_players_turn() and not player.look().contains("◤")
@@ -176,7 +181,7 @@ test "the rules page gives each judge their own test" {
 // Plays to the end, always laying the first plank in the first berth that will take it.
 fn Player.finish(edit self) -> Text {
   while not @bout().game.is_over() {
-    if edit @app.bout is some(current) and current.is_players_turn() {
+    if edit @app.scene is :contest(current) and current.is_players_turn() {
       current.try_move(current.game.legal_moves()[0])
     }
 
@@ -262,7 +267,7 @@ test "every screen can be read on a dark terminal and on a light one" (seed: u64
   }
 
   while not player.bout().game.is_over() {
-    if edit player.app.bout is some(current) { play_at_random(edit current, edit rng) }
+    if edit player.app.scene is :contest(current) { play_at_random(edit current, edit rng) }
     player.expect_legible()
     _ = player.wait()
   }
@@ -271,4 +276,61 @@ test "every screen can be read on a dark terminal and on a light one" (seed: u64
     player.expect_legible()
     _ = player.press("\r")
   }
+}
+
+test "m switches between a single contest and a match" {
+  var player = Player { app: App.new(1) }
+  expect player.look().contains("[single contest] match")
+  expect player.press("m").contains("single contest [match]")
+  expect player.press("m").contains("[single contest] match")
+  expect not player.press("1").contains("leg") and player.bout().stage is :single
+  expect not player.press("m").contains("leg") and not player.app.is_match_chosen
+}
+
+// Starts a match against the apprentice.
+fn match_at(seed: u64, first_dock: Dock) -> Player {
+  var player = Player { app: App.new(seed) }
+  _ = player.press("\t\tm{Int(first_dock) + 1}")
+  player
+}
+
+test "after the first leg's result, only n goes on, to the same ship from the other dock" {
+  var player = match_at(1, :repair)
+  opening = Screen(player.frame())
+  expect opening.lines[0].contains("First leg · Round 1 of 14")
+  expect player.finish().contains("First leg · The hearing")
+  expect not player.press("n\r\rn").contains("this leg")
+  result = player.press("\r")
+  expect result.contains("wins this leg") and result.contains("n second leg")
+  expect player.press("\r \r") == result
+
+  second = player.press("n")
+  expect second.contains("Second leg · Round 1 of 14") and second.contains("thinking")
+  expect second.contains("REBUILDING DOCK (you)") and second.count(" empty") == 3
+  for dock in Dock.all {
+    expect Screen(player.frame()).under(dock).berths() == opening.under(dock).berths()
+  }
+
+  expect Screen(player.frame()).lines[12] == opening.lines[12]
+  expect player.bout().skill is :apprentice
+}
+
+test "the second leg has its own hearing, and then the judges give their totals one by one" {
+  var player = match_at(1, each(Dock.all))
+  _ = player.finish()
+  _ = player.press("\r\r\rn")
+  expect player.finish().contains("Second leg · The hearing")
+  result = player.press("\r\r\r")
+  expect result.count("is the real one.") == 3 and result.contains("n final hearing")
+  expect player.press("\r \r") == result
+
+  var screen = player.press("n")
+  for heard, key in ["\r", " ", "\r"] {
+    expect screen.contains("The final hearing") and screen.count("I vote") == heard + 1
+    expect not screen.contains("the match") and player.press("n") == screen
+    screen = player.press(key)
+  }
+
+  expect screen.contains("Your rival wins the match") and player.press("\r ") == screen
+  expect player.press("n").contains("[match]")
 }

@@ -2,6 +2,7 @@
 import ./game { Deed }
 import ./judges { Judge, Tally }
 import ./ship { Dock, Plank }
+import ./totals { Stage }
 
 pub table dock_title(dock: Dock) -> Str {
   :repair  => "REPAIR DOCK"
@@ -23,6 +24,13 @@ pub table published_test(judge: Judge) -> Str {
 pub table ship_title(dock: Dock) -> Str {
   :repair  => "the repaired ship"
   :rebuild => "the rebuilt ship"
+}
+
+// What comes before a screen's heading, to say which leg it is.
+pub table leg_prefix(stage: Stage) -> Str {
+  :single        => ""
+  :first_leg     => "First leg · "
+  :second_leg(_) => "Second leg · "
 }
 
 // The higher number comes first.

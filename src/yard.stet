@@ -135,7 +135,8 @@ pub fn screen(bout: Bout) -> Frame {
   require not bout.game.is_over()
 
   var frame = Frame.new((width, height))
-  draw_title(edit frame, "Round {bout.game.turns_taken / 2 + 1} of {game.rounds}")
+  round = bout.game.turns_taken / 2 + 1
+  draw_title(edit frame, "{words.leg_prefix(bout.stage)}Round {round} of {game.rounds}")
   draw_docks(edit frame, bout)
   for dock in Dock.all {
     draw_planks(edit frame, left_of(dock), racks_row, "Rack", bout, :rack(dock))
