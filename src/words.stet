@@ -21,6 +21,12 @@ pub table published_test(judge: Judge) -> Str {
   :pattern => "most paint that matches"
 }
 
+pub table short_test(judge: Judge) -> Str {
+  :timber  => "timber"
+  :section => "section"
+  :pattern => "paint"
+}
+
 pub table ship_title(dock: Dock) -> Str {
   :repair  => "the repaired ship"
   :rebuild => "the rebuilt ship"

@@ -2,9 +2,10 @@
 import extra/tui { Frame, Run, Style }
 import ./bout { Bout, Turn }
 import ./game
-import ./judges { Exhibit, Judge }
+import ./judges { Exhibit, Judge, Tally }
 import ./picture
 import ./ship { Dock }
+import ./totals { Totals }
 import ./words
 
 pub const width = 80
@@ -80,27 +81,70 @@ fn draw_planks(
   frame.put_row(column + title.size, row, planks)
 }
 
-// With a preview, a score that the player's move would change is followed by its new value.
-fn draw_judges(edit frame: Frame, now: Exhibit, next: Exhibit?) {
+// A score that the player's move would change is followed by its new value.
+fn draw_score(
+  edit frame: Frame,
+  column: Int,
+  judge: Judge,
+  score: Size,
+  is_ahead: Bool,
+  next: Size?,
+) {
+  text = "{if is_ahead { "*" } else { " " }}{"{score}".pad_start(2)}"
+  frame.put(column, judges_row + 1 + Int(judge), text, if is_ahead { accent } else { Style {} })
+  if next is some(later) and later != score {
+    frame.append(" → {later}", Style { color: if later > score { :green } else { :red } })
+  }
+}
+
+// Each judge's counts for this contest. Beside a match's totals, they take up less room.
+fn draw_judges(edit frame: Frame, now: Exhibit, next: Exhibit?, is_narrow: Bool) {
+  left = if is_narrow { 21 } else { 38 }
   frame.put(1, judges_row, "THE JUDGES", bold)
-  frame.put(38, judges_row, "Repair    Rebuilding", muted)
+  if is_narrow { frame.put(left, judges_row - 1, "THIS LEG", bold) }
+  frame.put(left, judges_row, "Repair    Rebuilding", muted)
   for index, judge in Judge.all {
     row = judges_row + 1 + index
+    subject = if is_narrow { words.short_test(judge) } else { words.published_test(judge) }
     frame.put(1, row, words.judge_name(judge), Style {})
-    frame.put(13, row, words.published_test(judge), muted)
+    frame.put(13, row, subject, muted)
     for dock in Dock.all {
-      score = now.scores(judge).of_dock(dock)
-      is_ahead = now.vote(judge) == dock
-      text = "{if is_ahead { "*" } else { " " }}{"{score}".pad_start(2)}"
-      frame.put(38 + 10 * Int(dock), row, text, if is_ahead { accent } else { Style {} })
-      if next?.scores(judge).of_dock(dock) is some(later) and later != score {
-        frame.append(" → {later}", Style { color: if later > score { :green } else { :red } })
-      }
+      (score, later) = (now.scores(judge).of_dock(dock), next?.scores(judge).of_dock(dock))
+      draw_score(edit frame, left + 10 * Int(dock), judge, score, now.vote(judge) == dock, later)
     }
   }
 
   frame.put(60, judges_row, "THE ORIGINAL", bold)
   frame.put_frame(60, judges_row + 1, picture.pattern_picture(now.pattern))
+}
+
+fn lead_text(votes: Tally, player: Dock) -> Text {
+  leader = votes.leader() else return "The match is level, {words.vote_count(votes)}."
+  "{if leader == player { "You lead" } else { "Your rival leads" }}, {words.vote_count(votes)}."
+}
+
+fn draw_totals(edit frame: Frame, now: Totals, next: Totals?, player: Dock) {
+  left = 43
+  frame.put(left, judges_row - 1, "MATCH TOTALS", bold)
+  frame.put(left, judges_row, "You       Rival", muted)
+  for judge in Judge.all {
+    for index, dock in [player, player.other()] {
+      (total, later) = (now.total(judge, dock), next?.total(judge, dock))
+      draw_score(edit frame, left + 10 * index, judge, total, now.vote(judge) == dock, later)
+    }
+  }
+
+  frame.put(left, judges_row + 4, lead_text(now.votes(), player), bold)
+}
+
+fn draw_scores(edit frame: Frame, bout: Bout) {
+  next = bout.preview()?.exhibit
+  totals = bout.totals()
+  draw_judges(edit frame, bout.game.exhibit(), next, is_narrow: totals is not none)
+  if totals is some(now) {
+    later = if next is some(exhibit) { bout.stage.totals(exhibit) } else { none }
+    draw_totals(edit frame, now, later, bout.player)
+  }
 }
 
 fn news(turn: Turn, player: Dock) -> Run {
@@ -144,7 +188,7 @@ pub fn screen(bout: Bout) -> Frame {
 
   draw_planks(edit frame, 1, stock_row, "Mill", bout, :mill)
   draw_planks(edit frame, 22, stock_row, "Heap", bout, :heap)
-  draw_judges(edit frame, bout.game.exhibit(), bout.preview()?.exhibit)
+  draw_scores(edit frame, bout)
   draw_history(edit frame, bout)
   frame.put_row(1, news_row + 2, [prompt(bout)])
   draw_keys(edit frame, [

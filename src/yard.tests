@@ -2,6 +2,7 @@ import random
 import ./helpers { play_at_random }
 import ./reader { Screen, berth_text, mark_of, name_of }
 import ./ship { Plank }
+import ./totals { Scorecard, Stage }
 
 fn expect_ships(shown: Screen, bout: Bout) {
   for dock in Dock.all {
@@ -60,8 +61,8 @@ fn expect_original(shown: Screen, bout: Bout) {
 }
 
 // Plays a contest at random, and looks at the screen before every turn.
-fn watch(seed: u64, player: Dock, look: fn(Screen, Bout)) {
-  var bout = Bout.new(seed, player, :apprentice), rng = random.stream(seed, 2)
+fn watch(seed: u64, player: Dock, stage: Stage, look: fn(Screen, Bout)) {
+  var bout = Bout.new(seed, player, :apprentice, stage), rng = random.stream(seed, 2)
   while not bout.game.is_over() {
     look(Screen(screen(bout)), bout)
     if bout.is_rivals_turn() {
@@ -72,9 +73,9 @@ fn watch(seed: u64, player: Dock, look: fn(Screen, Bout)) {
   }
 }
 
-test "every plank is shown where it is, on every turn" (seed: u64, player: Dock) {
+test "every plank is shown where it is, on every turn" (seed: u64, player: Dock, stage: Stage) {
   set_time_limit(120s)
-  watch(seed, player, (shown, bout) => {
+  watch(seed, player, stage, (shown, bout) => {
     expect_ships(shown, bout)
     expect_loose_planks(shown, bout)
     expect_original(shown, bout)
@@ -100,23 +101,30 @@ test "planks that don't fit on the heap or the rack are counted, and any can be 
 }
 
 // Each judge's row, as README.md describes them.
-table row_heading(judge: Judge) -> Str {
-  :timber  => "Dame Oakum  most original planks"
-  :section => "Bosun Tenon largest joined section"
-  :pattern => "Dr. Plumb   most paint that matches"
+table row_heading(judge: Judge, stage: Stage) -> Str {
+  :timber  | :second_leg(_) => "Dame Oakum  timber"
+  :section | :second_leg(_) => "Bosun Tenon section"
+  :pattern | :second_leg(_) => "Dr. Plumb   paint"
+  :timber  | _              => "Dame Oakum  most original planks"
+  :section | _              => "Bosun Tenon largest joined section"
+  :pattern | _              => "Dr. Plumb   most paint that matches"
 }
 
 fn score_of(bout: Bout, judge: Judge, dock: Dock) -> Size {
   judge.score(bout.game.hull(dock), bout.game.pattern)
 }
 
-test "each score, and its preview, is under the right dock" (seed: u64, player: Dock) {
+test "each score, and its preview, is under the right dock" (
+  seed: u64,
+  player: Dock,
+  stage: Stage,
+) {
   set_time_limit(120s)
-  watch(seed, player, (shown, bout) => {
+  watch(seed, player, stage, (shown, bout) => {
     var after = copy bout
     after.try_move(bout.aimed_move())
     for judge in Judge.all {
-      (_, row) = shown.find(row_heading(judge))
+      (_, row) = shown.find(row_heading(judge, stage))
       for (dock, heading) in [(Dock.repair, "Repair "), (Dock.rebuild, "Rebuilding ")] {
         (now, later) = (score_of(bout, judge, dock), score_of(after, judge, dock))
         star = if now > score_of(bout, judge, dock.other()) { "*" } else { "" }
@@ -135,9 +143,13 @@ fn berth_filled(bout: Bout, turn: Int) -> Int? {
   }
 }
 
-test "just the plank that the rival has just laid is marked" (seed: u64, player: Dock) {
+test "just the plank that the rival has just laid is marked" (
+  seed: u64,
+  player: Dock,
+  stage: Stage,
+) {
   set_time_limit(120s)
-  watch(seed, player, (shown, bout) => {
+  watch(seed, player, stage, (shown, bout) => {
     turn = bout.game.turns_taken
     marked = if bout.is_players_turn() and turn > 0 { berth_filled(bout, turn - 1) } else { none }
     for (corner, across, down) in [("◤", -1, -1), ("◥", 5, -1), ("◣", -1, 1), ("◢", 5, 1)] {
@@ -154,10 +166,14 @@ test "the rival's longest line fits" {
   expect news(Turn { dock: :repair, move: :lay(0, 1), deed }, :rebuild).text.size < width
 }
 
-test "the round, the repairs left and the last moves are shown" (seed: u64, player: Dock) {
+test "the round, the repairs left and the last moves are shown" (
+  seed: u64,
+  player: Dock,
+  stage: Stage,
+) {
   set_time_limit(120s)
   var turn = 0
-  watch(seed, player, (shown, bout) => {
+  watch(seed, player, stage, (shown, bout) => {
     expect shown.lines[0].contains("Round {turn / 2 + 1} of 14")
 
     owed = bout.game.rot.owed
@@ -185,9 +201,13 @@ test "the round, the repairs left and the last moves are shown" (seed: u64, play
   })
 }
 
-test "the prompt says what Enter then does, or why it's refused" (seed: u64, player: Dock) {
+test "the prompt says what Enter then does, or why it's refused" (
+  seed: u64,
+  player: Dock,
+  stage: Stage,
+) {
   set_time_limit(120s)
-  watch(seed, player, (shown, bout) => {
+  watch(seed, player, stage, (shown, bout) => {
     var after = copy bout
     after.try_move(bout.aimed_move())
     expected = if bout.is_rivals_turn() {
@@ -200,4 +220,52 @@ test "the prompt says what Enter then does, or why it's refused" (seed: u64, pla
 
     expect shown.lines[news_row + 2].trim() == expected
   })
+}
+
+// Returns my total and the rival's. I built the first leg's ship in the dock that it runs now.
+fn totals_of(bout: Bout, first: Scorecard, judge: Judge) -> [Int; 2] {
+  (repaired, rebuilt) = (first.repaired[Int(judge)], first.rebuilt[Int(judge)])
+  (repair, rebuild) = (score_of(bout, judge, :repair), score_of(bout, judge, :rebuild))
+  if bout.player is :repair {
+    [rebuilt + repair, repaired + rebuild]
+  } else {
+    [repaired + rebuild, rebuilt + repair]
+  }
+}
+
+test "the second leg shows each total, its preview and who leads" (
+  seed: u64,
+  player: Dock,
+  first: Scorecard,
+) {
+  set_time_limit(120s)
+  watch(seed, player, :second_leg(first), (shown, bout) => {
+    var after = copy bout, mine = 0, rivals = 0
+    after.try_move(bout.aimed_move())
+    (left, top) = shown.find("MATCH TOTALS")
+    expect shown.at(left, top + 1, 15) == "You       Rival"
+    for judge in Judge.all {
+      (_, row) = shown.find(row_heading(judge, bout.stage))
+      (now, later) = (totals_of(bout, first, judge), totals_of(after, first, judge))
+      for side, room in [10, 7] {
+        star = if now[side] > now[1 - side] { "*" } else { "" }
+        change = if later[side] == now[side] { "" } else { "→{later[side]}" }
+        expect shown.at(left + 10 * side, row, room).replace(" ", "") == "{star}{now[side]}{change}"
+      }
+
+      if now[0] > now[1] { mine += 1 }
+      if now[1] > now[0] { rivals += 1 }
+    }
+
+    expect shown.lines[top + 5].trim() == match (mine - rivals).sign() {
+      1 => "You lead, {mine} to {rivals}."
+      -1 => "Your rival leads, {rivals} to {mine}."
+      else => "The match is level, {mine} to {rivals}."
+    }
+  })
+}
+
+test "there are no totals before the second leg" {
+  bout = Bout.new(1, :repair, :apprentice, each(Stage.single, Stage.first_leg))
+  expect not screen(bout).text().contains("TOTALS")
 }
