@@ -184,8 +184,8 @@ pub fn Bout.try_move(edit self, move: Move) {
 }
 
 // The rival's choice, and the state of its luck afterward. Only claims use this.
-fn decision(game: Game, skill: Skill, take rival_luck: Rng) -> (Move, Rng) {
-  move = rival.choose(game, skill, edit rival_luck)
+fn decision(game: Game, skill: Skill, stage: Stage, take rival_luck: Rng) -> (Move, Rng) {
+  move = rival.choose(game, skill, stage, edit rival_luck)
   (move, rival_luck)
 }
 
@@ -196,7 +196,7 @@ pub fn Bout.take_rivals_turn(edit self) {
   // **The rival plays by my rules, and can't see what's coming.** It makes one move in its own
   // dock, through `Game.play`. The contest's luck has no part in choosing that move or a later one.
   claim {
-    (move, rival_luck) = decision(old @game, @skill, old @rival_luck)
+    (move, rival_luck) = decision(old @game, @skill, @stage, old @rival_luck)
     @follows(old self, @player.other(), outcome(old @game, move, old @luck))
       and identical(@rival_luck, rival_luck)
   }
@@ -206,7 +206,7 @@ pub fn Bout.take_rivals_turn(edit self) {
     @aimed_move() == (old self).aimed_move()
   }
 
-  move = rival.choose(@game, @skill, edit @rival_luck)
+  move = rival.choose(@game, @skill, @stage, edit @rival_luck)
   deed = @game.play(move, edit @luck) catch _ { panic("the rival only chooses legal moves") }
   @history.push(Turn { dock: @player.other(), move, deed })
 

@@ -64,8 +64,14 @@ test "the rival's move doesn't depend on what the mill and the rot will do next"
 }
 
 // Plays a contest. From `first_turn` on, the rival also takes each turn with another future ahead.
-fn expect_blind_rival(seed: u64, player: Dock, skill: Skill, first_turn: Int) {
-  var bout = Bout.new(seed, player, :apprentice), rng = random.stream(seed, 2)
+fn expect_blind_rival(
+  seed: u64,
+  player: Dock,
+  skill: Skill,
+  first_turn: Int,
+  stage: Stage = :single,
+) {
+  var bout = Bout.new(seed, player, :apprentice, stage), rng = random.stream(seed, 2)
   while not bout.game.is_over() {
     if bout.is_players_turn() {
       play_at_random(edit bout, edit rng)
@@ -91,6 +97,13 @@ test "nor can a rival that imagines the rest of the contest" {
   set_time_limit(120s)
   (skill, first_turn) = each((Skill.journeyman, 0), (Skill.master, 22))
   expect_blind_rival(each(2, 3), each(Dock.all), skill, first_turn)
+}
+
+test "nor can it in either leg of a match" {
+  set_time_limit(120s)
+  first = Scorecard { repaired: [6, 3, 10], rebuilt: [7, 6, 8] }
+  stage = each(Stage.first_leg, Stage.second_leg(first))
+  expect_blind_rival(2, each(Dock.all), :journeyman, 0, stage)
 }
 
 test "the rival's luck isn't the contest's, even at an offset" (seed: u64) {

@@ -4,6 +4,7 @@ import random { Rng }
 import ./game { Game, Move }
 import ./judges { Judge }
 import ./ship { Berth, Dock, Hull, Pattern, Plank }
+import ./totals { Scorecard, Stage, Totals }
 
 // `trials` is how many endings it imagines for each move on its shortlist.
 pub table Skill | trials: Size {
@@ -97,8 +98,9 @@ fn shortlist(game: Game, edit rng: Rng) -> List<Move> {
   ranked.first_items(shortlist_size).map(idea => idea.move)
 }
 
-// How good an ending is for a dock.
-fn ending_worth(game: Game, dock: Dock) -> Int {
+// How good an ending is for a dock. Winning a leg is worth nothing, so in the first leg of a match
+// only the lead counts, and in the second a win means winning the match.
+fn ending_worth(game: Game, dock: Dock, stage: Stage) -> Int {
   claim result.abs() <= best_ending
 
   exhibit = game.exhibit()
@@ -110,11 +112,17 @@ fn ending_worth(game: Game, dock: Dock) -> Int {
     votes += margin.sign()
   }
 
-  votes.sign() * win_worth + lead
+  won = match stage {
+    :single => votes.sign()
+    :first_leg => 0
+    :second_leg(first) => Totals { first, second: Scorecard(exhibit) }.result_for(dock)
+  }
+
+  won * win_worth + lead
 }
 
 // Makes a move, plays out the contest by the rule of thumb, and returns how well it ends.
-fn imagine(take game: Game, first: Move, edit rng: Rng) -> Int {
+fn imagine(take game: Game, first: Move, stage: Stage, edit rng: Rng) -> Int {
   proved require game.allows(first)
   claim result.abs() <= best_ending
 
@@ -125,13 +133,30 @@ fn imagine(take game: Game, first: Move, edit rng: Rng) -> Int {
     decreases game.turns_left(:repair) + game.turns_left(:rebuild)
 
     _ = game.play(move, edit rng) catch _ { panic("the rival only considers legal moves") }
-    if game.is_over() { return ending_worth(game, dock) }
+    if game.is_over() { return ending_worth(game, dock, stage) }
     move = first_thought(game, edit rng)
   }
 }
 
+// Returns the match's result for the mover after this last move, and then how good an ending it is.
+fn last_move_worth(game: Game, move: Move, first: Scorecard) -> (Int, Int) {
+  proved require game.allows(move)
+
+  // Luck only decides what comes next, and nothing does.
+  var ended = game, unused_luck = random.new(0)
+  _ = ended.play(move, edit unused_luck) catch _ { panic("the rival only considers legal moves") }
+  result = Totals { first, second: Scorecard(ended.exhibit()) }.result_for(game.mover())
+  (result, ending_worth(ended, game.mover(), :second_leg(first)))
+}
+
+// Every legal move is tried, since the shortlist may not have the one that turns a judge.
+fn best_last_move(game: Game, first: Scorecard) -> Move {
+  game.legal_moves().max_by(move => last_move_worth(game, move, first))
+    else panic("there's always a move")
+}
+
 // Chooses the mover's move. `rng` mustn't be the contest's own, or the rival would see the future.
-pub fn choose(game: Game, skill: Skill, edit rng: Rng) -> Move {
+pub fn choose(game: Game, skill: Skill, stage: Stage, edit rng: Rng) -> Move {
   require not game.is_over()
 
   // **The rival always finds a move, and it's a legal one.**
@@ -140,6 +165,9 @@ pub fn choose(game: Game, skill: Skill, edit rng: Rng) -> Move {
   claim game.allows(result)
 
   if skill.trials == 0 { return first_thought(game, edit rng) }
+  if stage is :second_leg(first) and game.turns_left(:repair) == 0 {
+    return best_last_move(game, first)
+  }
 
   // Each move meets the same luck, so that few trials are enough to compare them.
   seed = rng.next()
@@ -149,7 +177,7 @@ pub fn choose(game: Game, skill: Skill, edit rng: Rng) -> Move {
       invariant total.abs() <= trial * best_ending
 
       var luck = random.stream(seed, trial)
-      total += imagine(game, move, edit luck)
+      total += imagine(game, move, stage, edit luck)
     }
 
     total

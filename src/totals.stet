@@ -72,6 +72,12 @@ pub fn Totals.votes(self) -> Tally {
   judges.count_votes([@vote(:timber), @vote(:section), @vote(:pattern)])
 }
 
+// Returns 1 if this shipwright wins the match, 0 if it's drawn and -1 if they lose it.
+pub fn Totals.result_for(self, shipwright: Dock) -> Int {
+  votes = @votes()
+  (votes.of_dock(shipwright) - votes.of_dock(shipwright.other())).sign()
+}
+
 // **No judge is swayed** by another's counts, or by who won a leg.
 pub proof fn a_judge_goes_by_their_own_counts(one: Totals, other: Totals, judge: Judge) {
   require every dock: Dock {

@@ -64,7 +64,7 @@ fn finished_bout(seed: u64, player: Dock) -> Bout {
     if bout.is_rivals_turn() {
       bout.take_rivals_turn()
     } else {
-      bout.try_move(rival.choose(bout.game, :apprentice, edit rng))
+      bout.try_move(rival.choose(bout.game, :apprentice, :single, edit rng))
     }
   }
 
