@@ -10,6 +10,7 @@ pub type Scene = title | contest(Bout) | final_hearing(Finale)
 pub type App {
   pub scene: Scene = :title,
   pub is_showing_rules: Bool = false,
+  pub is_asking_to_quit: Bool = false,
   pub is_match_chosen: Bool = false,
   pub readonly skill: Skill = :journeyman,
   seeds: Rng,
@@ -22,6 +23,15 @@ pub fn App.choose_next_skill(edit self) { @skill = Skill.all[(Int(@skill) + 1) %
 pub fn App.start(edit self, player: Dock) {
   stage = if @is_match_chosen { Stage.first_leg } else { Stage.single }
   @scene = :contest(Bout.new(@seeds.next(), player, @skill, stage))
+}
+
+// Whether this is part of a match whose final result is still to come.
+pub fn Scene.is_mid_match(self) -> Bool {
+  match self {
+    :title => false
+    :contest(bout) => bout.stage is not :single
+    :final_hearing(finale) => finale.hearing is not :announced
+  }
 }
 
 // Returns what follows this scene, or none until its result has been announced.

@@ -25,6 +25,23 @@ test "Ctrl-C isn't a success" {
   expect main() == 130
 }
 
+test "Ctrl-C quits a match at once, even while q's question is open" {
+  run_as_written()
+  Stdin.after(1s, each("m1", "m1q"))
+  Stdin.after(2s, "\x03")
+  expect main() == 130 and Terminal.mode is :normal
+}
+
+test "between the legs, q and then y quits, and the terminal is put back" {
+  run_as_written()
+  Stdin.after(1s, "\t\tm2")
+  for round in 0..14 + 3 { Stdin.after(2s + 1s * round, "\r") }
+  Stdin.after(20s, "q")
+  Stdin.after(21s, "y")
+  expect main() == 0 and Terminal.mode is :normal
+  expect Stdout.out.contains("this leg") and Stdout.out.contains("Quit the match?")
+}
+
 test "the terminal is put back after SIGTERM" {
   run_as_written()  // If the signal were lost, the program would rightly keep running.
   Signals.after(1s, :term)

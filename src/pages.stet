@@ -1,4 +1,4 @@
-// The title screen and the rules.
+// The title screen, the rules, and the question that comes before quitting a match.
 import extra/tui { Frame, Style }
 import ./game
 import ./picture
@@ -96,6 +96,14 @@ pub fn rules() -> Frame {
   }
 
   yard.draw_keys(edit frame, [("Enter", "back"), ("q", "quit")])
+  frame
+}
+
+pub fn quit_question() -> Frame {
+  var frame = Frame.new((yard.width, yard.height))
+  yard.draw_title(edit frame, "")
+  frame.put(23, 10, "Quit the match? Nothing is saved.", yard.bold)
+  frame.put(23, 12, "y quits. Any other key goes back.", Style {})
   frame
 }
 

@@ -24,6 +24,12 @@ pub fn show(edit app: App) {
   ui.with_size((columns, rows) => {
     if columns < yard.width or rows < yard.height {
       ui.text("Make the window at least {yard.width} by {yard.height}, or press q to quit.")
+      return
+    }
+
+    if app.is_asking_to_quit { return show_quit_question(edit app) }
+    if app.scene.is_mid_match() and ui.is_pressed(:char('q')) {
+      app.is_asking_to_quit = true
     } else if app.is_showing_rules {
       show_rules(edit app)
     } else {
@@ -32,6 +38,7 @@ pub fn show(edit app: App) {
     }
   })
 
+  // This only gets a q that nothing above has taken.
   if ui.is_pressed(:char('q')) { ui.quit() }
 }
 
@@ -44,6 +51,21 @@ fn show_centered(screen: Frame) {
 }
 
 fn is_confirmed() -> Bool { ui.is_pressed(:enter) or ui.is_pressed(:char(' ')) }
+
+// The match isn't drawn behind the question, so the rival's timer doesn't run.
+fn show_quit_question(edit app: App) {
+  show_centered(pages.quit_question())
+  ui.intercept_keys(event => {
+    match event {
+      :key(:char('y'), :plain) => ui.quit()
+      :key(:char('c'), :ctrl) => return false
+      :key(_, _) => app.is_asking_to_quit = false
+      else => return false
+    }
+
+    true
+  })
+}
 
 fn show_rules(edit app: App) {
   show_centered(pages.rules())

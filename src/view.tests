@@ -334,3 +334,87 @@ test "the second leg has its own hearing, and then the judges give their totals 
   expect screen.contains("Your rival wins the match") and player.press("\r ") == screen
   expect player.press("n").contains("[match]")
 }
+
+const question = "Quit the match?"
+
+test "the rival waits while I'm asked whether to quit, and then moves" {
+  var player = match_at(1, :rebuild)
+  player.session.advance(rival_pause - 1ms)
+  expect player.press("q").contains(question)
+  player.session.advance(1h)
+  expect player.wait().contains(question) and player.bout().game.turns_taken == 0
+  expect player.press("\r").contains("thinking")
+  _ = player.wait()
+  expect player.bout().game.turns_taken == 1 and not player.session.has_quit()
+}
+
+test "any key but y goes back from the question, and does nothing else" {
+  var player = match_at(1, :rebuild)
+  before = player.wait()
+  expect not before.contains("Heap empty")
+
+  key = each("s", "q", "\r", " ", "\t", "l", "\x1b[B", "?", "n", "Y", "\x1by", "\x1b", "\x1a", "é")
+  if each(true, false) {
+    expect player.press("q").contains(question) and player.press(key) == before
+  } else {
+    expect player.press("q{key}") == before
+  }
+
+  expect not player.session.has_quit() and player.bout().game.turns_taken == 1
+}
+
+test "pasted text doesn't answer the question" {
+  var player = match_at(1, :repair)
+  expect player.press("q\x1b[200~y\x1b[201~").contains(question) and not player.session.has_quit()
+}
+
+test "q asks with the rules open too, and then goes back to them" {
+  var player = match_at(1, :repair)
+  rules = player.press("?")
+  expect player.press("q").contains(question) and player.press(each("\r", "?")) == rules
+  _ = player.press("qy")
+  expect player.session.has_quit()
+}
+
+fn Player.expect_to_be_asked(edit self) {
+  before = @look()
+  expect @press("q").contains(question) and @press("\r") == before
+  expect @press("qn") == before and not @session.has_quit()
+}
+
+test "q asks at every point in a match, until its final result" {
+  var player = match_at(1, :repair)
+  for _ in 0..2 {
+    player.expect_to_be_asked()
+    _ = player.finish()
+    for key in ["\r", "\r", "\r", "n"] {
+      player.expect_to_be_asked()
+      _ = player.press(key)
+    }
+  }
+
+  for _ in 0..3 {
+    player.expect_to_be_asked()
+    _ = player.press("\r")
+  }
+
+  expect player.look().contains("wins the match")
+  _ = player.press(each("q", "?q", "nq"))
+  expect player.session.has_quit()
+}
+
+test "q quits at once outside a match" {
+  var player = Player { app: App.new(1) }
+  _ = player.press(each("q", "mq", "m?q", "1q", "1?q", "mm2q"))
+  expect player.session.has_quit()
+}
+
+test "q quits a match at once in a window that's too small, even after asking" {
+  var player = match_at(1, :repair)
+  _ = player.press(each("", "q"))
+  player.session.resize(each((79, 24), (1, 1)))
+  _ = player.press("y")
+  expect not player.session.has_quit()
+  _ = player.press("q")
+  expect player.session.has_quit()
+}
