@@ -6,7 +6,7 @@ discarded planks are assembled in another. You run one dock and the computer run
 
     stet build
     tmp/main            # needs a terminal of at least 80 by 24
-    tmp/main --seed 5   # the same moves then give the same contests
+    tmp/main --seed 5   # the same moves then give the same contests and matches
 
 ## How to play
 Press 1 for the repair dock, or 2 for the rebuilding dock. Tab chooses among three rivals, and ?
@@ -33,6 +33,21 @@ shows how a move would change the counts before you make it. q quits, and nothin
 
 The plank that the rival has just laid has ◤ ◥ ◣ ◢ at its corners until you move, and the rival's
 line names the berth. Berths run from a to o, along each row from the top left.
+
+### A match
+Press m on the title screen to switch between a single contest and a match, and then 1 or 2 for your
+first dock. A match is two contests, called legs, against the same rival, and you swap docks for the
+second. In the rules, Tab turns to a page about it.
+
+Both legs open with the same ship, the same rotten planks and the same two planks at the mill. After
+that the mill and the rot are drawn afresh. Each leg has its own hearing, and then n goes on.
+
+A judge's total for you is their count for your first ship plus their count for your second, and
+likewise for the rival. The second leg shows the totals, who leads and what your move would do. At
+the final hearing each judge votes for the higher total, or abstains. Most votes wins the match, and
+equal votes draw it. Who won a leg counts for nothing, and the journeyman and the master know it.
+
+Until a match's final result, q asks first. y quits, and any other key goes back.
 
 ## What's proved
 **Planks**

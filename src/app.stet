@@ -1,6 +1,7 @@
 // The state of the whole program, which may play many contests and matches.
 import random { Rng }
 import ./bout { Bout, Finale }
+import ./pages { RulesPage }
 import ./rival { Skill }
 import ./ship { Dock }
 import ./totals { Stage }
@@ -9,7 +10,8 @@ pub type Scene = title | contest(Bout) | final_hearing(Finale)
 
 pub type App {
   pub scene: Scene = :title,
-  pub is_showing_rules: Bool = false,
+  // This is none unless the rules are open.
+  pub rules_page: RulesPage? = none,
   pub is_asking_to_quit: Bool = false,
   pub is_match_chosen: Bool = false,
   pub readonly skill: Skill = :journeyman,

@@ -61,7 +61,7 @@ pub fn title(chosen: Skill, is_match: Bool) -> Frame {
 }
 
 // Each line has a heading, which may be empty, and then its text.
-fn rule_lines() -> List<(Text, Text)> {
+fn contest_lines() -> List<(Text, Text)> {
   [
     ("", "Each dock has {game.rounds} turns, and makes one move in each:"),
     ("Replace", "Swap a plank in your hull for a new one from the mill."),
@@ -87,15 +87,51 @@ fn rule_lines() -> List<(Text, Text)> {
   ]
 }
 
-pub fn rules() -> Frame {
+fn match_lines() -> List<(Text, Text)> {
+  [
+    ("A match", "is two contests, called legs, against the same rival. You swap"),
+    ("", "docks for the second. Press m on the title screen to choose one."),
+    ("", ""),
+    ("The ship", "Both legs open with the same paint, the same rotten planks and"),
+    ("", "the same planks at the mill. After that, the mill and the rot"),
+    ("", "are drawn afresh. Only the counts carry over."),
+    ("", ""),
+    ("The legs", "Each has the usual rules, and its own hearing. Then n goes on."),
+    ("", ""),
+    ("Totals", "A judge's total for you is their count for your first ship plus"),
+    ("", "their count for your second, and the same goes for your rival."),
+    ("", "The second leg shows the totals, and what your move would do."),
+    ("", ""),
+    ("The result", "At the final hearing, each judge votes for the higher total, or"),
+    ("", "abstains. Most votes wins the match, and equal votes draw it."),
+    ("", "Who won a leg counts for nothing."),
+    ("", ""),
+    ("Quitting", "During a match, q asks first. Nothing is saved."),
+  ]
+}
+
+pub table RulesPage | heading: Str           | other_page: Str {
+  contests          | "The rules"            | "rules of a match"
+  matches           | "The rules of a match" | "rules of a contest"
+}
+
+pub fn RulesPage.turned(self) -> RulesPage {
+  if self is :contests { :matches } else { :contests }
+}
+
+fn RulesPage.lines(self) -> List<(Text, Text)> {
+  if self is :contests { contest_lines() } else { match_lines() }
+}
+
+pub fn rules(page: RulesPage) -> Frame {
   var frame = Frame.new((yard.width, yard.height))
-  yard.draw_title(edit frame, "The rules")
-  for index, (heading, text) in rule_lines() {
+  yard.draw_title(edit frame, page.heading)
+  for index, (heading, text) in page.lines() {
     frame.put(1, 2 + index, heading, yard.bold)
     frame.put(15, 2 + index, text, Style {})
   }
 
-  yard.draw_keys(edit frame, [("Enter", "back"), ("q", "quit")])
+  yard.draw_keys(edit frame, [("Tab", page.other_page), ("Enter", "back"), ("q", "quit")])
   frame
 }
 
@@ -109,5 +145,6 @@ pub fn quit_question() -> Frame {
 
 test "the pages fit on the screen" {
   expect story.lines().all(line => line.size < yard.width)
-  expect rule_lines().all(((_, text)) => rules().text().contains(text))
+  page = each(RulesPage.all)
+  expect page.lines().all(((_, text)) => rules(page).text().contains(text))
 }

@@ -1,7 +1,7 @@
 import ./game { Refusal }
 
-// The rules page, with its lines run together.
-fn rules_text() -> Text { rules().text().words().list().join(" ") }
+// A page of the rules, with its lines run together.
+fn rules_text(page: RulesPage = :contests) -> Text { rules(page).text().words().list().join(" ") }
 
 // rot.stet tests a contest in which only two do.
 test "the page allows for fewer than three rotten planks to show" {
@@ -23,4 +23,17 @@ test "the page gives the rule behind every refusal" {
 
 test "the page explains the mark on the rival's plank" {
   expect rules_text().contains("◤ ◥ ◣ ◢ Corners mark the plank your rival just laid")
+}
+
+test "the second page explains how a match is played and decided" {
+  expect rules_text(:matches).contains(
+    each(
+      "You swap docks for the second",
+      "Only the counts carry over",
+      "their count for your first ship plus their count for your second",
+      "votes for the higher total, or abstains",
+      "Who won a leg counts for nothing",
+      "q asks first",
+    )
+  )
 }

@@ -4,7 +4,7 @@ import extra/tui { Frame, Key }
 import ./app { App }
 import ./bout { Bout, Finale }
 import ./finale
-import ./pages
+import ./pages { RulesPage }
 import ./verdict
 import ./yard
 
@@ -30,11 +30,11 @@ pub fn show(edit app: App) {
     if app.is_asking_to_quit { return show_quit_question(edit app) }
     if app.scene.is_mid_match() and ui.is_pressed(:char('q')) {
       app.is_asking_to_quit = true
-    } else if app.is_showing_rules {
-      show_rules(edit app)
+    } else if app.rules_page is some(page) {
+      show_rules(edit app, page)
     } else {
       show_current(edit app)
-      if ui.is_pressed(:char('?')) { app.is_showing_rules = true }
+      if ui.is_pressed(:char('?')) { app.rules_page = :contests }
     }
   })
 
@@ -67,11 +67,10 @@ fn show_quit_question(edit app: App) {
   })
 }
 
-fn show_rules(edit app: App) {
-  show_centered(pages.rules())
-  if is_confirmed() or ui.is_pressed(:escape) or ui.is_pressed(:char('?')) {
-    app.is_showing_rules = false
-  }
+fn show_rules(edit app: App, page: RulesPage) {
+  show_centered(pages.rules(page))
+  if ui.is_pressed(:tab) { app.rules_page = page.turned() }
+  if is_confirmed() or ui.is_pressed(:escape) or ui.is_pressed(:char('?')) { app.rules_page = none }
 }
 
 fn show_current(edit app: App) {

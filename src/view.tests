@@ -178,6 +178,15 @@ test "the rules page gives each judge their own test" {
   expect rules.contains("Dr. Plumb     counts the berths whose paint matches")
 }
 
+test "Tab turns to the rules of a match and back, and leaves the contest alone" {
+  var player = player_at(:repair)
+  before = player.look()
+  rules = player.press("?")
+  expect rules.contains("Tab rules of a match") and player.press("\t").contains("called legs")
+  expect player.press("\t") == rules
+  expect player.press("\t\r") == before and player.press("?") == rules
+}
+
 // Plays to the end, always laying the first plank in the first berth that will take it.
 fn Player.finish(edit self) -> Text {
   while not @bout().game.is_over() {
