@@ -4,6 +4,7 @@ import ./helpers { play_at_random }
 import ./reader { Screen }
 import ./rival { Skill }
 import ./ship { Dock }
+import ./totals { Scorecard }
 
 // The program, with no terminal.
 type Player { app: App, session: ui.Session = ui.Session.new((80, 24)) }
@@ -342,6 +343,129 @@ test "the second leg has its own hearing, and then the judges give their totals 
 
   expect screen.contains("Your rival wins the match") and player.press("\r ") == screen
   expect player.press("n").contains("[match]")
+}
+
+// Plays a leg as an apprentice would, and returns its result. Each `thought` gives other moves.
+fn Player.play_leg(edit self, thought: Int) -> Text {
+  var rng = random.new(thought)
+  while not @bout().game.is_over() {
+    if edit @app.scene is :contest(current) and current.is_players_turn() {
+      current.try_move(rival.choose(current.game, :apprentice, :single, edit rng))
+    }
+
+    _ = @wait()
+  }
+
+  @press("\r\r\r")
+}
+
+// Each judge's row in the yard: both counts for this leg, and then my total and the rival's.
+fn Player.figures(edit self) -> List<Text> {
+  shown = Screen(@frame())
+  (_, top) = shown.find("THE JUDGES")
+  List.filled_by(
+    3,
+    row => shown.at(21, top + 1 + row, 38).replace("*", "").words().list().join(" "),
+  )
+}
+
+// Hears all that the judges have to say about the match, and runs the lines together.
+fn Player.final_words(edit self) -> Text { @press("n\r\r\r").words().list().join(" ") }
+
+// The seeds in the next three tests were found by searching for the counts that the owner gave.
+test "the first leg's counts are carried into the totals, and a leg each is settled by them" {
+  var player = match_at(751821, :repair)
+  expect player.play_leg(1924).contains("Your rival wins this leg")
+  _ = player.press("n")
+  expect player.figures() == ["15 0 6 22", "15 0 3 21", "15 0 10 23"]
+  expect player.look().contains("Your rival leads, 3 to 0.")
+
+  // The rival has replaced a plank by now, and I aim a new one at a berth of its paint.
+  var aiming = copy player
+  _ = aiming.wait()
+  bout = aiming.bout()
+  berth = bout.game.pattern.find(bout.chosen.paint) else panic("a pattern has every paint")
+  screen = aiming.press("l".repeat(berth % 5) + "j".repeat(berth / 5))
+  expect screen.count("→") == 2 and aiming.figures()[2].contains(" 0 → 1 10 → 11 ")
+
+  expect player.play_leg(0).contains("You win this leg")
+  said = player.final_words()
+  expect said.contains("Dame Oakum: I vote for you.") and said.contains("Plumb: I vote for you.")
+  expect said.contains("you had 6 and then 7, making 13. Your rival had 7 and then 5, making 12.")
+  expect said.contains("3 and then 4, so that's 7. Your rival's ran to 6 and then 3, so that's 9.")
+  expect said.contains(
+    "10 and then 9, a sum of 19. Your rival's scored 8 and then 10, a sum of 18."
+  )
+  expect said.contains("You win the match, 2 to 1.")
+}
+
+test "a judge with level totals abstains, and the match is drawn" {
+  var player = match_at(1308862, :repair)
+  _ = player.play_leg(0)
+  _ = player.press("n")
+  _ = player.play_leg(1646)
+  said = player.final_words()
+  expect said.contains("Dame Oakum: The totals are level, so I abstain.")
+  expect said.count("making 13.") == 2 and said.contains("The match is drawn, 1 to 1.")
+}
+
+test "a win and a draw can lose the match, and the next match carries nothing over" {
+  var player = match_at(176616, :repair)
+  expect player.play_leg(0).contains("You win this leg")
+  _ = player.press("n")
+  expect player.play_leg(2429).contains("This leg is a draw")
+  said = player.final_words()
+  expect said.contains("you had 6 and then 7, making 13. Your rival had 8 and then 6, making 14.")
+  expect said.contains("4 and then 3, so that's 7. Your rival's ran to 3 and then 3, so that's 6.")
+  expect said.contains("a sum of 19. Your rival's scored 10 and then 12, a sum of 22.")
+  expect said.contains("Your rival wins the match, 2 to 1.")
+  expect player.press("n").contains("[match]")
+
+  screen = player.press("2")
+  expect screen.contains("First leg · Round 1 of 14") and not screen.contains("TOTALS")
+  _ = player.play_leg(0)
+  counts = Scorecard(player.bout().game.exhibit())
+  expect player.press("n").contains("Second leg") and player.bout().stage == :second_leg(counts)
+}
+
+test "the same seed and moves give the same match, whatever other keys are pressed" {
+  set_time_limit(120s)
+  var one = Player { app: App.new(3) }, other = Player { app: App.new(3) }
+  expect one.press("m1") == other.press("mmm?\t\r1q\r")
+  for _ in 0..2 {
+    expect one.play_leg(0) == other.play_leg(0) and one.bout().history == other.bout().history
+    expect one.press("n") == other.press("qnn")
+  }
+}
+
+test "no keys can break a match" (seed: u64, first_dock: Dock) {
+  set_time_limit(120s)
+  var player = match_at(seed, first_dock), rng = random.new(seed)
+  keys = ["\r", "\r", " ", "\t", "s", "h", "j", "k", "l", "m", "n", "1", "q", "?\t?"]
+  while player.app.scene.is_mid_match() {
+    screen = player.press(keys[rng.below(keys.size)])
+    expect screen.contains("q quit") != screen.contains(question)
+    expect not player.session.has_quit()
+    player.session.advance(rival_pause)
+  }
+
+  expect player.app.scene is :final_hearing(_)
+}
+
+test "every screen of a match can be read on a dark terminal and on a light one" {
+  var player = Player { app: App.new(1) }
+  for keys in ["\t\tm", "?\t", "?1q", "n"] {
+    _ = player.press(keys)
+    player.expect_legible()
+  }
+
+  for keys in ["n", "n\r\r\r"] {
+    _ = player.play_leg(0)
+    player.expect_legible()
+    _ = player.press(keys)
+    _ = player.wait()
+    player.expect_legible()
+  }
 }
 
 const question = "Quit the match?"

@@ -1,5 +1,5 @@
-// Plays a whole contest against the strongest rival, by typing into the built program, PROGRAM, on
-// a terminal of its own.
+// Plays a whole contest and then a whole match against the strongest rival, by typing into the
+// built program, PROGRAM, on a terminal of its own.
 import exec
 import net
 import settings
@@ -12,6 +12,36 @@ fn wait_for(terminal: net.Conn, edit screen: tui.Pane, text: Str) {
     output = tasks.limit_waits(10s, () => terminal.next()) catch _ { none }
     _ = screen.push(output else panic("it didn't show {text}, but {screen.frame(0).text()}"))
   }
+}
+
+// Presses Enter on every berth in turn, so that one move is made in either dock.
+const sweep = "hhhhkk\rl\rl\rl\rl\rj\rh\rh\rh\rh\rj\rl\rl\rl\rl\r"
+
+// It's my turn once the screen shows both the round and `cue`.
+fn play_leg(terminal: net.Conn, edit screen: tui.Pane, leg: Str, cue: Str, keys: Str) {
+  for round in 1..=14 {
+    wait_for(terminal, edit screen, "{leg} · Round {round} of 14")
+    wait_for(terminal, edit screen, cue)
+    terminal.add(keys.bytes)
+  }
+
+  wait_for(terminal, edit screen, "{leg} · The hearing")
+  terminal.add("\r\r\r".bytes)
+  wait_for(terminal, edit screen, "his leg")
+}
+
+// The rival rebuilds in the second leg, so it has the match's last move.
+fn play_match(terminal: net.Conn, edit screen: tui.Pane) {
+  terminal.add("m".bytes)
+  wait_for(terminal, edit screen, "[match]")
+  terminal.add("2".bytes)
+  play_leg(terminal, edit screen, "First leg", "Enter to", "\rl")
+  terminal.add("q".bytes)
+  wait_for(terminal, edit screen, "Quit the match?")
+  terminal.add("\rn".bytes)
+  play_leg(terminal, edit screen, "Second leg", "MATCH TOTALS", sweep)
+  terminal.add("n\r\r\r".bytes)
+  wait_for(terminal, edit screen, "n title screen")
 }
 
 fn main() {
@@ -48,6 +78,8 @@ fn main() {
   wait_for(terminal, edit screen, "Dr. Plumb: ")
   terminal.add("\r".bytes)
   wait_for(terminal, edit screen, "Your rival wins")
+  terminal.add("n".bytes)
+  play_match(terminal, edit screen)
   terminal.add("q".bytes)
 
   // Read to the end, since it can't end while the terminal's buffer is full.
