@@ -166,6 +166,9 @@ pub fn Bout.try_move(edit self, move: Move) {
   // The reason that's kept for the screen is this move's own.
   claim if (old self).is_players_turn() { @refusal == (old @game).refusal(move) }
 
+  // Even a refused try leaves the match alone.
+  claim @player == old @player and @stage == old @stage and @seed == old @seed
+
   // The rival learns nothing from a try but what it does to the game.
   claim identical(@rival_luck, old @rival_luck)
 
@@ -204,6 +207,17 @@ pub fn Bout.take_rivals_turn(edit self) {
   // **My aim is mine.** Enter still means the same move, unless the rival has taken that plank.
   claim if @game.planks_in_reach(@player).has(old @chosen) {
     @aimed_move() == (old self).aimed_move()
+  }
+
+  // **The match's last move is the best there is,** for a journeyman or a master. `play` proves
+  // that `result_after` foresees the right ships.
+  claim if @skill is not :apprentice and @stage is :second_leg(first) and @game.is_over() {
+    every move: Move {
+      if (old @game).allows(move) {
+        @totals() is some(totals)
+          and totals.result_for(@player.other()) >= rival.result_after(old @game, move, first)
+      }
+    }
   }
 
   move = rival.choose(@game, @skill, @stage, edit @rival_luck)

@@ -155,6 +155,19 @@ pub fn Game.exhibit(self) -> Exhibit {
   Exhibit { pattern: @pattern, repaired: @hull(:repair), rebuilt: @hull(:rebuild) }
 }
 
+// Returns what the judges would see after a legal move, which no luck can change.
+pub fn Game.exhibit_after(self, move: Move) -> Exhibit {
+  proved require @allows(move)
+
+  var exhibit = @exhibit()
+  if move is :lay(id, berth) {
+    edit hull = if @mover() is :repair { exhibit.repaired } else { exhibit.rebuilt }
+    hull[berth] = @plank(id)
+  }
+
+  exhibit
+}
+
 // Whether there's a plank for this move: one on the heap to salvage, or one in the dock's reach.
 spec fn Game.has_timber_for(self, dock: Dock, move: Move) -> Bool {
   match move {
@@ -246,6 +259,9 @@ pub fn Game.play(edit self, move: Move, edit rng: Rng) -> Deed {
       @places[id] == place_after(move, (old self).mover(), id, (old @places)[id])
     }
   }
+
+  // The judges then see just what was foreseen.
+  claim if succeeds { @exhibit() == (old self).exhibit_after(move) }
 
   // The move is reported as it happened.
   claim if succeeds { (old self).is_account_of(move, result) }

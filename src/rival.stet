@@ -2,7 +2,7 @@
 // the contest after each of them, with luck of its own.
 import random { Rng }
 import ./game { Game, Move }
-import ./judges { Judge }
+import ./judges { Exhibit, Judge }
 import ./ship { Berth, Dock, Hull, Pattern, Plank }
 import ./totals { Scorecard, Stage, Totals }
 
@@ -100,10 +100,9 @@ fn shortlist(game: Game, edit rng: Rng) -> List<Move> {
 
 // How good an ending is for a dock. Winning a leg is worth nothing, so in the first leg of a match
 // only the lead counts, and in the second a win means winning the match.
-fn ending_worth(game: Game, dock: Dock, stage: Stage) -> Int {
+fn ending_worth(exhibit: Exhibit, dock: Dock, stage: Stage) -> Int {
   claim result.abs() <= best_ending
 
-  exhibit = game.exhibit()
   var lead = 0, votes = 0
   for judge in Judge.all {
     scores = exhibit.scores(judge)
@@ -133,26 +132,34 @@ fn imagine(take game: Game, first: Move, stage: Stage, edit rng: Rng) -> Int {
     decreases game.turns_left(:repair) + game.turns_left(:rebuild)
 
     _ = game.play(move, edit rng) catch _ { panic("the rival only considers legal moves") }
-    if game.is_over() { return ending_worth(game, dock, stage) }
+    if game.is_over() { return ending_worth(game.exhibit(), dock, stage) }
     move = first_thought(game, edit rng)
   }
 }
 
-// Returns the match's result for the mover after this last move, and then how good an ending it is.
-fn last_move_worth(game: Game, move: Move, first: Scorecard) -> (Int, Int) {
+// Returns 1, 0 or -1 as this last move of a match would win, draw or lose it for the mover.
+pub fn result_after(game: Game, move: Move, first: Scorecard) -> Int {
   proved require game.allows(move)
 
-  // Luck only decides what comes next, and nothing does.
-  var ended = game, unused_luck = random.new(0)
-  _ = ended.play(move, edit unused_luck) catch _ { panic("the rival only considers legal moves") }
-  result = Totals { first, second: Scorecard(ended.exhibit()) }.result_for(game.mover())
-  (result, ending_worth(ended, game.mover(), :second_leg(first)))
+  Totals { first, second: Scorecard(game.exhibit_after(move)) }.result_for(game.mover())
 }
 
 // Every legal move is tried, since the shortlist may not have the one that turns a judge.
 fn best_last_move(game: Game, first: Scorecard) -> Move {
-  game.legal_moves().max_by(move => last_move_worth(game, move, first))
-    else panic("there's always a move")
+  require not game.is_over()
+  claim game.allows(result)
+  claim every move: Move {
+    if game.allows(move) {
+      result_after(game, move, first) <= result_after(game, result, first)
+    }
+  }
+
+  best = game.legal_moves().max_by(move => {
+    ending = ending_worth(game.exhibit_after(move), game.mover(), :second_leg(first))
+    (result_after(game, move, first), ending)
+  })
+
+  best else panic("there's always a move")
 }
 
 // Chooses the mover's move. `rng` mustn't be the contest's own, or the rival would see the future.
@@ -163,6 +170,17 @@ pub fn choose(game: Game, skill: Skill, stage: Stage, edit rng: Rng) -> Move {
   claim never panics
   claim terminates
   claim game.allows(result)
+
+  // With the last move of a match, no other would end it better.
+  claim if skill is not :apprentice
+      and stage is :second_leg(first)
+      and game.turns_left(:repair) == 0 {
+    every move: Move {
+      if game.allows(move) {
+        result_after(game, move, first) <= result_after(game, result, first)
+      }
+    }
+  }
 
   if skill.trials == 0 { return first_thought(game, edit rng) }
   if stage is :second_leg(first) and game.turns_left(:repair) == 0 {

@@ -141,7 +141,7 @@ test "in the first leg, it would rather lose with better counts than win with wo
   endings = List.filled_by(100, seed => position(seed, 28)).map(contest => {
     card = Scorecard(contest.exhibit())
     lead = Judge.all.sum(judge => card.count(judge, dock) - card.count(judge, dock.other()))
-    (ending_worth(contest, dock, :first_leg), lead, contest.exhibit().votes().leader())
+    (ending_worth(contest.exhibit(), dock, :first_leg), lead, contest.exhibit().votes().leader())
   })
 
   ranked = endings.sorted_by(((worth, _, _)) => worth)

@@ -74,6 +74,11 @@ pub fn Totals.votes(self) -> Tally {
 
 // Returns 1 if this shipwright wins the match, 0 if it's drawn and -1 if they lose it.
 pub fn Totals.result_for(self, shipwright: Dock) -> Int {
+  claim result == match @votes().leader() {
+    some(winner) => if winner == shipwright { 1 } else { -1 }
+    none => 0
+  }
+
   votes = @votes()
   (votes.of_dock(shipwright) - votes.of_dock(shipwright.other())).sign()
 }
