@@ -76,22 +76,38 @@ Until a match's final result, q asks first. y quits, and any other key goes back
   larger than the one that's counted, and a section counts in full wherever it's shifted, and
   however it's turned or mirrored.
 
+**Matches**
+- All of the above holds in both legs. They open alike, with the docks swapped and the same rival,
+  and no move changes the counts that were carried over.
+- A judge's total for each of you is their count for the ship that you built in the first leg, plus
+  their count for yours in the second. Those are the totals that the final hearing is given.
+- A judge votes for a shipwright just when their total is higher, whatever the other judges count
+  and whoever won a leg. Counting those votes always ends, and never crashes.
+- If each of you gets the counts in each dock that the other did, every judge abstains.
+
 **The rival**
 - It always finds a legal move, and makes just that one, in its own dock, by the same rules as you.
 - So long as the plank that you've picked is still in your reach, the rival's move leaves it picked,
   and leaves your cursor where it was.
-- Its choice depends only on how the contest stands, its skill and its own luck. It never reads the
-  luck that decides the mill and the rot, and its thinking uses none of that up.
+- Its choice depends only on how the contest stands, which leg it is, the first leg's counts, its
+  skill and its own luck. It never reads the luck that decides the mill and the rot, and its
+  thinking uses none of that up.
+- When the journeyman or the master has a match's last move, it wins if any legal move would, and
+  otherwise draws if any would.
 
 ## What's only tested
-The proofs stop at the state of the contest, and say nothing of the keys or the screens. They take
+The proofs stop at the state of a contest or a match, and say nothing of keys or screens. They take
 the numbers in the rules, such as 14 rounds and 11 planks, from the code, and assume that Stet's
 libraries work as documented. Tests cover:
 - **What's shown.** On every turn of random contests, they read the screen and compare each plank,
-  joint, score and preview with the contest. They do the same for each stage of 80 hearings, in
-  which every judge votes both ways and abstains. That's the text alone. Of the colors, they check
-  that no two paints share one, and that the planks and banners can be read on both a black and a
-  white terminal.
+  joint, mark, score, total and preview with the contest. They do the same for each stage of 80
+  hearings, in which every judge votes both ways and abstains, and of final hearings with random
+  counts. That's the text alone. Of the colors, they check that no two paints share one, and that
+  the planks and banners can be read on both a black and a white terminal.
+- **The rest of a match.** Going from leg to leg to the final hearing, that the second leg's mill
+  and rot are drawn afresh, that the rival plays for the totals before its last move, and that q
+  asks first.
+- That matches haven't changed single contests. Twelve that were recorded before still play alike.
 - **The rest of the rival's blindness.** Its luck is separate from the contest's, and how the
   contest stands doesn't settle which paint is sawn or which plank rots next.
 - That a preview shows what the move then does, and that a pattern has three planks of each paint.
@@ -105,8 +121,9 @@ where they aren't proved.
 |-|-|
 | ship, game, rot | Planks and hulls, the moves, and the rot |
 | judges, section | The three tests and the votes |
+| totals | A match's totals and votes |
 | rival | The computer's player |
-| app, bout | The player's side of the program and of one contest |
+| app, bout | The player's side of the program, and of one contest or leg |
 | view, main | The keys, and running on the terminal |
-| pages, yard, verdict, picture, words | The screens and their text |
+| pages, yard, verdict, finale, picture, words | The screens and their text |
 | helpers.tests, reader.tests, eye.tests | What the tests share, including a reader of screens and a measure of contrast |
