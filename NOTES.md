@@ -1,7 +1,11 @@
 # Notes
 
 ## Open questions about the spec
-None.
+- **Should the judges side with the rival when I give up without being behind?** The ticket says
+  that the hearing "always ends in the rival's favor", and in all of its cases the rival is ahead.
+  But I can give up while I'm ahead or level, as the repair dock is in round 1, and rule 3 doesn't
+  let a judge be swayed by that. So the judges still speak and vote by their own tests, even for my
+  ship, and the result gives those votes. The rival wins anyway, with the old name and the pennant.
 
 ## Rules that must always hold
 1. Every plank is in exactly one place, and no berth holds two.
@@ -16,6 +20,8 @@ None.
    built it.
 9. Every rule of a contest holds in both legs of a match.
 10. With the same seed and moves, a single contest plays out as it did before there were matches.
+11. Once I've given up, no plank moves, and the rival wins.
+12. Being asked whether I give up, and going back, changes nothing.
 
 ## Other rules that a user would notice
 - A section counts whether it's rebuilt mirrored, turned or bent: the top row, ABCDE, still counts
@@ -38,11 +44,21 @@ None.
 - The choice between a single contest and a match lasts until I change it or quit.
 - Both legs of a match open with the same ship, rot and mill. After that the mill and the rot are
   drawn afresh, and only the counts carry over. The same seed and moves give the same match.
-- Only n goes on from a leg's result, or from the match's. Who won a leg counts for nothing.
+- Only n goes on from a leg's result, or from the match's. Who won a leg counts for nothing, unless
+  I gave it up.
 - The second leg shows each judge's totals, what my move would do to them, and who leads, both with
   each judge and in votes. To make room, each judge's test is cut to one word there.
 - In a match, the journeyman and the master play for the totals, even at the cost of a leg. With the
   match's last move they win if any legal move would, and otherwise draw if any would.
-- From a match's start until its final result, q asks first, and the match waits. Only a small y
-  quits. Any other key, even Ctrl-Z, goes back and does nothing else, and a paste is ignored.
-  Ctrl-C, and q in a window that's too small, quit at once.
+- From a match's start until its result, q asks first. That's the final hearing's result, or that
+  of a leg that I gave up.
+- During play, on either turn, g asks whether I give up. It does nothing on the title screen, in the
+  rules, at a hearing or in a window that's too small. The rival never gives up.
+- The contest waits at either question, and only a small y agrees. Any other key, even Ctrl-Z, goes
+  back and does nothing else, and a paste is ignored. Ctrl-C, and q in a window that's too small,
+  quit at once.
+- Giving up leads straight to the hearing, with the ships as they stand. Its result names the round
+  that the screen was showing, and gives the votes and whom they favor. n then returns to the title,
+  with the same choices.
+- Giving up either leg gives up the match. That leg's hearing goes by its own counts, not by the
+  totals, and nothing follows it.
