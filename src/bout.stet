@@ -27,6 +27,7 @@ pub type Bout {
   pub readonly history: List<Turn> = [],
   // Why the player's last try was refused, until they do something else.
   pub readonly refusal: Refusal? = none,
+  pub readonly has_given_up: Bool = false,
   pub readonly hearing: Hearing = :speaking(:timber),
   // Both legs of a match are dealt from this.
   seed: u64,
@@ -38,6 +39,16 @@ pub type Bout {
   claim @history.size == @game.turns_taken
   // The chosen plank is always at the mill or on the player's rack.
   claim @game.planks_in_reach(@player).has(@chosen)
+  // A contest that's been played out can't be given up.
+  claim not (@has_given_up and @game.is_over())
+  // **Once I've given up, no plank moves,** and there's no taking it back.
+  claim every method {
+    if old @has_given_up {
+      @has_given_up and identical(@game, old @game) and @player == old @player
+    }
+  }
+  // **The rival never gives up,** and no move gives up for me.
+  claim every method except [give_up] { @has_given_up == old @has_given_up }
 
 // How a seed's contests open. Only claims use this.
 fn opening(seed: u64) -> Game {
@@ -49,6 +60,7 @@ pub fn Bout.new(seed: u64, player: Dock, skill: Skill, stage: Stage = :single) -
   // **Both legs open alike,** since the deal depends on the seed alone.
   claim identical(result.game, opening(seed)) and result.seed == seed
   claim result.player == player and result.skill == skill and result.stage == stage
+  claim not result.has_given_up
 
   var luck = random.stream(seed, 0), rival_luck = random.stream(seed, 1)
   game = Game.new(edit luck)
@@ -89,9 +101,11 @@ pub proof fn each_ship_counts_for_its_builder(first: Bout, second: Bout, judge: 
     == first.count(judge, first.player.other()) + second.count(judge, second.player.other())
 }
 
-pub fn Bout.is_players_turn(self) -> Bool { not @game.is_over() and @game.mover() == @player }
+pub fn Bout.is_over(self) -> Bool { @has_given_up or @game.is_over() }
 
-pub fn Bout.is_rivals_turn(self) -> Bool { not @game.is_over() and @game.mover() != @player }
+pub fn Bout.is_players_turn(self) -> Bool { not @is_over() and @game.mover() == @player }
+
+pub fn Bout.is_rivals_turn(self) -> Bool { not @is_over() and @game.mover() != @player }
 
 // Returns where the rival has just laid a plank, or none if it salvaged or the player has moved.
 pub fn Bout.rivals_berth(self) -> Berth? {
@@ -121,7 +135,8 @@ pub data Preview { deed: Deed, exhibit: Exhibit }
 
 // Returns what the aimed move would do, or none if the player can't make it now.
 pub fn Bout.preview(self) -> Preview? {
-  claim (result is not none) == (@game.mover() == @player and @game.allows(@aimed_move()))
+  claim (result is not none)
+    == (not @has_given_up and @game.mover() == @player and @game.allows(@aimed_move()))
 
   if not @is_players_turn() { return none }
 
@@ -159,7 +174,7 @@ pub fn Bout.try_move(edit self, move: Move) {
   }
 
   // **A legal move is made,** just as it was asked for.
-  claim if (old @game).mover() == @player and (old @game).allows(move) {
+  claim if not @has_given_up and (old @game).mover() == @player and (old @game).allows(move) {
     @follows(old self, @player, outcome(old @game, move, old @luck)) and @refusal is none
   }
 
@@ -228,8 +243,36 @@ pub fn Bout.take_rivals_turn(edit self) {
   if not planks.has(@chosen) { @chosen = planks[0] }
 }
 
+// Ends the contest on either dock's turn.
+pub fn Bout.give_up(edit self) {
+  require not @is_over()
+
+  // The judges get the ships as they stand, and it's nobody's turn.
+  claim identical(self, Bout { ..old self, has_given_up: true })
+  claim not @is_players_turn() and not @is_rivals_turn()
+
+  @has_given_up = true
+}
+
+// Returns the dock whose ship gets the old name, or none for a draw. Giving up sways no judge, so
+// the winner may then have fewer votes.
+pub fn Bout.winner(self) -> Dock? {
+  require @is_over()
+
+  // **Once I've given up, the rival wins,** even if I was ahead.
+  claim if @has_given_up { result is some(dock) and dock != @player }
+
+  // Otherwise the votes decide.
+  claim @has_given_up or every dock: Dock {
+    votes = @game.exhibit().votes()
+    (result == dock) == (votes.of_dock(dock) > votes.of_dock(dock.other()))
+  }
+
+  if @has_given_up { @player.other() } else { @game.exhibit().votes().leader() }
+}
+
 pub fn Bout.hear_next(edit self) {
-  require @game.is_over()
+  require @is_over()
 
   @hearing = @hearing.next()
 }

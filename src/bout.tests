@@ -1,4 +1,4 @@
-import ./helpers { finish_at_random, play_at_random }
+import ./helpers { MidContest, finish_at_random, play_at_random, play_until }
 
 test "the cursor stops at the edges, and the choice of plank goes around" {
   var bout = Bout.new(1, :rebuild, :apprentice)
@@ -166,4 +166,26 @@ test "no luck in a match is used twice, even at an offset" (seed: u64, card: Sco
   }
 
   expect drawn.size == 800
+}
+
+test "after giving up on any turn, no move is made and the rival wins" (
+  seed: u64,
+  player: Dock,
+  turn: MidContest,
+) {
+  var bout = Bout.new(seed, player, :apprentice), rng = random.new(seed)
+  play_until(edit bout, turn, edit rng)
+  before = bout.game
+  bout.give_up()
+  expect bout.is_over() and not bout.is_rivals_turn() and bout.preview() is none
+
+  for move in before.legal_moves() { bout.try_move(move) }
+  expect bout.game.turns_taken == turn and bout.game.exhibit() == before.exhibit()
+  expect bout.winner() == player.other()
+}
+
+test "the rival wins even if I give up with the whole ship" {
+  var bout = Bout.new(1, :repair, :apprentice)
+  bout.give_up()
+  expect bout.game.exhibit().votes().repair == 3 and bout.winner() == Dock.rebuild
 }

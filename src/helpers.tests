@@ -1,5 +1,6 @@
 import random { Rng }
 import ./bout { Bout }
+import ./game
 import ./ship { Hull, Paint, Pattern, Plank }
 
 pub const all_red: Pattern = [Paint.red; ship.berth_count]
@@ -32,7 +33,14 @@ pub fn play_at_random(edit bout: Bout, edit rng: Rng) {
 
 // Plays a contest to its end, with the player moving at random.
 pub fn finish_at_random(edit bout: Bout, edit rng: Rng) {
-  while not bout.game.is_over() {
+  play_until(edit bout, 2 * game.rounds, edit rng)
+}
+
+// How many turns have been taken in a contest that isn't over.
+pub type MidContest = Int where 0 <= it < 2 * game.rounds
+
+pub fn play_until(edit bout: Bout, turns_taken: Size, edit rng: Rng) {
+  while bout.game.turns_taken < turns_taken {
     if bout.is_rivals_turn() {
       bout.take_rivals_turn()
     } else {

@@ -176,7 +176,7 @@ fn prompt(bout: Bout) -> Run {
 }
 
 pub fn screen(bout: Bout) -> Frame {
-  require not bout.game.is_over()
+  require not bout.is_over()
 
   var frame = Frame.new((width, height))
   round = bout.game.turns_taken / 2 + 1
