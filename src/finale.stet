@@ -59,7 +59,7 @@ pub fn screen(finale: Finale) -> Frame {
   if finale.hearing is :announced {
     verdict.draw_result(
       edit frame,
-      result_text(finale.totals.votes(), finale.player),
+      [result_text(finale.totals.votes(), finale.player)],
       "title screen",
     )
   } else {

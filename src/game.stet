@@ -91,6 +91,9 @@ pub fn Game.mover(self) -> Dock {
   if @turns_taken % 2 == 0 { :repair } else { :rebuild }
 }
 
+// The round that the next turn belongs to, counted from 1.
+pub fn Game.round(self) -> Int { @turns_taken / 2 + 1 }
+
 // How many turns a dock has left, including one that it's about to take.
 pub fn Game.turns_left(self, dock: Dock) -> Int {
   claim result == rounds - if dock is :repair { (@turns_taken + 1) / 2 } else { @turns_taken / 2 }

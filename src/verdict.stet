@@ -1,4 +1,4 @@
-// The screen after the last turn, where each judge explains which vessel is the real one.
+// The screen once a contest is over, where each judge explains which vessel is the real one.
 import extra/tui { Frame, Run, Style }
 import ./bout { Bout, Hearing }
 import ./judges { Exhibit, Judge, Tally }
@@ -69,17 +69,32 @@ fn result_text(votes: Tally, player: Dock, stage: Stage = :single) -> Text {
 
   who = if winner == player { "You win" } else { "Your rival wins" }
   what = if stage is :single { "" } else { " this leg" }
-  "{who}{what}, {count}. The old name goes to {words.ship_title(winner)}."
+  "{who}{what}, {count}. {old_name_text(winner)}"
 }
 
-table what_follows(stage: Stage) -> Str {
-  :single        => "new contest"
-  :first_leg     => "second leg"
-  :second_leg(_) => "final hearing"
+// The judges still go by their own tests, so their votes may not be for the winner.
+fn forfeit_text(votes: Tally, player: Dock, stage: Stage, round: Int) -> Text {
+  count = words.vote_count(votes)
+  how = match votes.leader() {
+    some(leader) => if leader == player { "despite {count} for you" } else { count }
+    none => "despite a {count} tie"
+  }
+
+  what = if stage is :single { "" } else { " the match" }
+  "You gave up in round {round}. Your rival wins{what}, {how}."
+}
+
+fn old_name_text(winner: Dock) -> Text { "The old name goes to {words.ship_title(winner)}." }
+
+table what_follows(stage: Stage, has_given_up: Bool) -> Str {
+  :single        | _     => "new contest"
+  _              | true  => "title screen"
+  :first_leg     | false => "second leg"
+  :second_leg(_) | false => "final hearing"
 }
 
 // While a judge speaks, the planks that they don't count are grayed out.
-fn vessel(exhibit: Exhibit, dock: Dock, hearing: Hearing) -> Frame {
+fn vessel(exhibit: Exhibit, dock: Dock, hearing: Hearing, winner: Dock?) -> Frame {
   hull = exhibit.hull(dock)
   var frame = picture.ship_picture(hull, exhibit.pattern)
   if hearing is :speaking(judge) {
@@ -89,7 +104,7 @@ fn vessel(exhibit: Exhibit, dock: Dock, hearing: Hearing) -> Frame {
         picture.mark_ignored(edit frame, berth, plank)
       }
     }
-  } else if exhibit.votes().leader() == dock {
+  } else if winner == dock {
     picture.hoist_pennant(edit frame)
   }
 
@@ -106,17 +121,29 @@ pub fn draw_speech(edit frame: Frame, judge: Judge, said: Speech) {
 }
 
 // `next` says where n leads.
-pub fn draw_result(edit frame: Frame, text: Str, next: Str) {
-  frame.put(1, yard.height - 2, " {text} ", picture.band(yard.accent.color, bold: true))
+pub fn draw_result(edit frame: Frame, lines: [Text], next: Str) {
+  top = yard.height - 1 - lines.size
+  for index, line in lines {
+    frame.put(1, top + index, " {line} ", picture.band(yard.accent.color, bold: true))
+  }
+
   yard.draw_keys(edit frame, [("n", next), ("q", "quit")])
 }
 
+fn result_lines(bout: Bout) -> List<Text> {
+  votes = bout.game.exhibit().votes()
+  if not bout.has_given_up { return [result_text(votes, bout.player, bout.stage)] }
+
+  winner = bout.winner() else panic("a contest that's given up has a winner")
+  [forfeit_text(votes, bout.player, bout.stage, bout.game.round()), old_name_text(winner)]
+}
+
 pub fn screen(bout: Bout) -> Frame {
-  exhibit = bout.game.exhibit()
+  (exhibit, winner) = (bout.game.exhibit(), bout.winner())
   var frame = Frame.new((yard.width, yard.height))
   yard.draw_title(edit frame, "{words.leg_prefix(bout.stage)}The hearing")
   for dock in Dock.all {
-    yard.draw_dock(edit frame, dock, bout.player, vessel(exhibit, dock, bout.hearing))
+    yard.draw_dock(edit frame, dock, bout.player, vessel(exhibit, dock, bout.hearing, winner))
   }
 
   for judge in Judge.all {
@@ -125,8 +152,7 @@ pub fn screen(bout: Bout) -> Frame {
   }
 
   if bout.hearing is :announced {
-    result = result_text(exhibit.votes(), bout.player, bout.stage)
-    draw_result(edit frame, result, what_follows(bout.stage))
+    draw_result(edit frame, result_lines(bout), what_follows(bout.stage, bout.has_given_up))
   } else {
     yard.draw_keys(edit frame, [("Enter", "go on"), ("q", "quit")])
   }

@@ -3,6 +3,7 @@ import ./helpers { all_red, hull_of }
 import ./reader { Screen, berth_text, name_of }
 import ./rival
 import ./section
+import ./totals { Scorecard }
 
 fn exhibit_of(repaired: Str, rebuilt: Str) -> Exhibit {
   Exhibit { pattern: all_red, repaired: hull_of(repaired), rebuilt: hull_of(rebuilt) }
@@ -50,17 +51,28 @@ test "a leg's result can't be taken for the match's, and it fits" {
   expect max(won.size, drawn.size) <= yard.width - 4
 }
 
+test "after I give up, the result says whom the votes were for, and it fits" {
+  (repair, rebuild, how) =
+    each((1, 2, "2 to 1"), (3, 0, "despite 3 to 0 for you"), (1, 1, "despite a 1 to 1 tie"))
+
+  (stage, what) = each((Stage.single, "wins"), (Stage.first_leg, "wins the match"))
+  text = forfeit_text(Tally { repair, rebuild }, :repair, stage, 14)
+  expect text == "You gave up in round 14. Your rival {what}, {how}."
+  expect text.size <= yard.width - 4
+}
+
 test "a judge's uncounted planks are grayed out, and the winner gets a pennant" {
   exhibit = exhibit_of("AB.D./...../.....", "...../...../.....")
-  expect vessel(exhibit, :repair, :speaking(:section)).text().contains("##A##═##B##  #c#    D  ")
-  expect vessel(exhibit, :repair, :announced).text().contains("REAL")
-  expect not vessel(exhibit, :rebuild, :announced).text().contains("REAL")
+  grayed = vessel(exhibit, :repair, :speaking(:section), Dock.repair)
+  expect grayed.text().contains("##A##═##B##  #c#    D  ")
+  expect vessel(exhibit, :repair, :announced, Dock.repair).text().contains("REAL")
+  expect not vessel(exhibit, :rebuild, :announced, Dock.repair).text().contains("REAL")
 }
 
 // Both docks are run by apprentices, since a player who moves at random loses to every judge.
-fn finished_bout(seed: u64, player: Dock) -> Bout {
-  var bout = Bout.new(seed, player, :apprentice), rng = random.stream(seed, 2)
-  while not bout.game.is_over() {
+fn bout_after(turns: Size, seed: u64, player: Dock, stage: Stage = :single) -> Bout {
+  var bout = Bout.new(seed, player, :apprentice, stage), rng = random.stream(seed, 2)
+  while bout.game.turns_taken < turns {
     if bout.is_rivals_turn() {
       bout.take_rivals_turn()
     } else {
@@ -154,7 +166,7 @@ test "the hearing shows each ship in its dock, and each judge deciding by their 
   player = each(Dock.all)
   var findings = Set<(Speaker, Int)>(), results = Set<Text>()
   for seed in 0..40 {
-    var bout = finished_bout(u64(seed), player)
+    var bout = bout_after(28, u64(seed), player)
     for now, speaker in Speaker.all {
       shown = Screen(screen(bout))
       expect_ships(shown, bout, speaker.judge)
@@ -177,4 +189,60 @@ test "the hearing shows each ship in its dock, and each judge deciding by their 
 
   // Each judge has voted both ways and abstained, and there's been a win, a loss and a draw.
   expect findings.size == 9 and results.size == 3
+}
+
+// Returns 1, 0 or -1 as I had more votes than the rival, as many or fewer.
+fn expect_forfeit(shown: Screen, bout: Bout, round: Int) -> Int {
+  leads = Judge.all.map(judge => {
+    (repair, rebuild) = counts_of(bout, judge)
+    if bout.player is :repair { repair - rebuild } else { rebuild - repair }
+  })
+
+  (mine, rivals) = (leads.count(lead => lead > 0), leads.count(lead => lead < 0))
+  votes = match (mine - rivals).sign() {
+    1 => "despite {mine} to {rivals} for you"
+    -1 => "{rivals} to {mine}"
+    else => "despite a {mine} to {rivals} tie"
+  }
+
+  wins = if bout.stage is :single { "wins" } else { "wins the match" }
+  rivals_ship = if bout.player is :repair { "rebuilt" } else { "repaired" }
+  next = if bout.stage is :single { "new contest" } else { "title screen" }
+  expect shown.lines[21].trim() == "You gave up in round {round}. Your rival {wins}, {votes}."
+  expect shown.lines[22].trim() == "The old name goes to the {rivals_ship} ship."
+  expect shown.lines[23].trim() == "n {next}  q quit"
+  for dock in Dock.all {
+    expect shown.under(dock).lines[1].contains("THE REAL SHIP") == (dock != bout.player)
+  }
+
+  (mine - rivals).sign()
+}
+
+test "whenever I give up, each judge still goes by their own test, and the rival wins" {
+  set_time_limit(120s)
+  first = Scorecard { repaired: [6, 3, 10], rebuilt: [7, 6, 8] }
+  (player, stage) = (each(Dock.all), each(Stage.single, :first_leg, :second_leg(first)))
+  var standings = Set<Int>()
+  for seed in 0..12 {
+    for turn in 0..28 {
+      var bout = bout_after(turn, u64(seed), player, stage)
+      bout.give_up()
+      for speaker in Speaker.all {
+        shown = Screen(screen(bout))
+        expect_ships(shown, bout, speaker.judge)
+        expect_speech(shown, bout, speaker)
+        expect shown.lines[21..23].all(line => line.is_blank())
+        expect not shown.lines[2].contains("THE REAL SHIP")
+        bout.hear_next()
+      }
+
+      shown = Screen(screen(bout))
+      expect_ships(shown, bout, none)
+      for speaker in Speaker.all { expect_speech(shown, bout, speaker) }
+      standings.add(expect_forfeit(shown, bout, round: turn / 2 + 1))
+    }
+  }
+
+  // I've given up while ahead, level and behind.
+  expect standings.keys().sorted() == [-1, 0, 1]
 }

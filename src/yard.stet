@@ -179,8 +179,7 @@ pub fn screen(bout: Bout) -> Frame {
   require not bout.is_over()
 
   var frame = Frame.new((width, height))
-  round = bout.game.turns_taken / 2 + 1
-  draw_title(edit frame, "{words.leg_prefix(bout.stage)}Round {round} of {game.rounds}")
+  draw_title(edit frame, "{words.leg_prefix(bout.stage)}Round {bout.game.round()} of {game.rounds}")
   draw_docks(edit frame, bout)
   for dock in Dock.all {
     draw_planks(edit frame, left_of(dock), racks_row, "Rack", bout, :rack(dock))
