@@ -1,7 +1,7 @@
 // The state of the whole program, which may play many contests and matches.
 import random { Rng }
 import ./bout { Bout, Finale }
-import ./pages { RulesPage }
+import ./pages { Question, RulesPage }
 import ./rival { Skill }
 import ./ship { Dock }
 import ./totals { Stage }
@@ -12,7 +12,8 @@ pub type App {
   pub scene: Scene = :title,
   // This is none unless the rules are open.
   pub rules_page: RulesPage? = none,
-  pub is_asking_to_quit: Bool = false,
+  // This is none unless the player is being asked something.
+  pub question: Question? = none,
   pub is_match_chosen: Bool = false,
   pub readonly skill: Skill = :journeyman,
   seeds: Rng,
@@ -27,10 +28,18 @@ pub fn App.start(edit self, player: Dock) {
   @scene = :contest(Bout.new(@seeds.next(), player, @skill, stage))
 }
 
-// Whether this is part of a match whose final result is still to come.
+pub fn App.give_up(edit self) {
+  :contest(bout) = edit @scene else panic("only a contest can be given up")
+  bout.give_up()
+}
+
+pub fn Scene.is_in_play(self) -> Bool { self is :contest(bout) and not bout.is_over() }
+
+// Whether this is part of a match whose result is still to come.
 pub fn Scene.is_mid_match(self) -> Bool {
   match self {
     :title => false
+    :contest(bout) if bout.has_given_up and bout.hearing is :announced => false
     :contest(bout) => bout.stage is not :single
     :final_hearing(finale) => finale.hearing is not :announced
   }
@@ -38,7 +47,13 @@ pub fn Scene.is_mid_match(self) -> Bool {
 
 // Returns what follows this scene, or none until its result has been announced.
 pub fn Scene.next(self) -> Scene? {
+  // **Giving up a leg gives up the match.** Only the title screen follows its result.
+  claim if self is :contest(bout) and bout.has_given_up {
+    if bout.hearing is :announced { result is some(:title) } else { result is none }
+  }
+
   match self {
+    :contest(bout) if bout.has_given_up and bout.hearing is :announced => :title
     :contest(bout) if bout.game.is_over() and bout.hearing is :announced => match bout.stage {
       :single => :title
       :first_leg => :contest(bout.second_leg())

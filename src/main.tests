@@ -32,6 +32,13 @@ test "Ctrl-C quits a match at once, even while q's question is open" {
   expect main() == 130 and Terminal.mode is :normal
 }
 
+test "Ctrl-C quits at once while I'm asked whether I give up" {
+  run_as_written()
+  Stdin.after(1s, each("1g", "m1g"))
+  Stdin.after(2s, "\x03")
+  expect main() == 130 and Terminal.mode is :normal and Stdout.out.contains("Give up the")
+}
+
 test "between the legs, q and then y quits, and the terminal is put back" {
   run_as_written()
   Stdin.after(1s, "\t\tm2")

@@ -1,4 +1,4 @@
-// The title screen, the rules, and the question that comes before quitting a match.
+// The title screen, the rules, and the questions that come before quitting or giving up.
 import extra/tui { Frame, Style }
 import ./game
 import ./picture
@@ -135,11 +135,22 @@ pub fn rules(page: RulesPage) -> Frame {
   frame
 }
 
-pub fn quit_question() -> Frame {
+pub table Question | yes: Str {
+  quit             | "quits"
+  give_up          | "gives up"
+}
+
+table wording(question: Question, is_match: Bool) -> Str {
+  :quit    | _     => "Quit the match? Nothing is saved."
+  :give_up | false => "Give up the contest? Your rival will win."
+  :give_up | true  => "Give up the whole match? Your rival will win."
+}
+
+pub fn asking(question: Question, is_match: Bool) -> Frame {
   var frame = Frame.new((yard.width, yard.height))
   yard.draw_title(edit frame, "")
-  frame.put(23, 10, "Quit the match? Nothing is saved.", yard.bold)
-  frame.put(23, 12, "y quits. Any other key goes back.", Style {})
+  frame.put(23, 10, wording(question, is_match), yard.bold)
+  frame.put(23, 12, "y {question.yes}. Any other key goes back.", Style {})
   frame
 }
 

@@ -4,7 +4,7 @@ import extra/tui { Frame, Key }
 import ./app { App }
 import ./bout { Bout, Finale }
 import ./finale
-import ./pages { RulesPage }
+import ./pages { Question, RulesPage }
 import ./verdict
 import ./yard
 
@@ -27,11 +27,13 @@ pub fn show(edit app: App) {
       return
     }
 
-    if app.is_asking_to_quit { return show_quit_question(edit app) }
+    if app.question is some(question) { return show_question(edit app, question) }
     if app.scene.is_mid_match() and ui.is_pressed(:char('q')) {
-      app.is_asking_to_quit = true
+      app.question = :quit
     } else if app.rules_page is some(page) {
       show_rules(edit app, page)
+    } else if app.scene.is_in_play() and ui.is_pressed(:char('g')) {
+      app.question = :give_up
     } else {
       show_current(edit app)
       if ui.is_pressed(:char('?')) { app.rules_page = :contests }
@@ -52,14 +54,18 @@ fn show_centered(screen: Frame) {
 
 fn is_confirmed() -> Bool { ui.is_pressed(:enter) or ui.is_pressed(:char(' ')) }
 
-// The match isn't drawn behind the question, so the rival's timer doesn't run.
-fn show_quit_question(edit app: App) {
-  show_centered(pages.quit_question())
+// The contest isn't drawn behind the question, so the rival's timer doesn't run.
+fn show_question(edit app: App, question: Question) {
+  show_centered(pages.asking(question, app.scene.is_mid_match()))
   ui.intercept_keys(event => {
     match event {
-      :key(:char('y'), :plain) => ui.quit()
+      :key(:char('y'), :plain) if question is :quit => ui.quit()
+      :key(:char('y'), :plain) => {
+        app.question = none
+        app.give_up()
+      }
       :key(:char('c'), :ctrl) => return false
-      :key(_, _) => app.is_asking_to_quit = false
+      :key(_, _) => app.question = none
       else => return false
     }
 
@@ -76,7 +82,7 @@ fn show_rules(edit app: App, page: RulesPage) {
 fn show_current(edit app: App) {
   match edit app.scene {
     :title => show_title(edit app)
-    :contest(bout) if bout.game.is_over() => show_hearing(edit bout)
+    :contest(bout) if bout.is_over() => show_hearing(edit bout)
     :contest(bout) => show_contest(edit bout)
     :final_hearing(current) => show_final_hearing(edit current)
   }

@@ -551,3 +551,172 @@ test "q quits a match at once in a window that's too small, even after asking" {
   _ = player.press("q")
   expect player.session.has_quit()
 }
+
+const give_up_question = "Give up the contest?"
+
+// Starts in the rebuilding dock with --seed 5, and waits for the journeyman's first move.
+fn after_first_repair(keys: Str = "2") -> Player {
+  var player = Player { app: App.new(5) }
+  _ = player.press(keys)
+  _ = player.wait()
+  player
+}
+
+// Expects the judges to find for one ship in turn, each with the two counts that are given for
+// them. Returns the screen with the result.
+fn Player.hear_findings(edit self, ship: Str, counts: [(Int, Int); 3]) -> Text {
+  for heard, name in ["Dame Oakum", "Bosun Tenon", "Dr. Plumb"] {
+    screen = @look()
+    expect screen.count("is the real one.") == heard + 1 and not screen.contains("wins")
+
+    shown = Screen(@frame())
+    (_, row) = shown.find("{name}: {ship} is the real one.")
+    reason = shown.lines[row + 1..row + 3].join(" ").replace(".", "")
+    expect reason.words().filter_map(word => word.to_int()) == [counts[heard].0, counts[heard].1]
+    _ = @press(if heard == 1 { " " } else { "\r" })
+  }
+
+  @look()
+}
+
+fn Player.has_pennant(edit self, dock: Dock) -> Bool {
+  Screen(@frame()).under(dock).lines[1].contains("THE REAL SHIP")
+}
+
+test "g and then y gives up, the judges speak, and n returns to the title" {
+  var player = after_first_repair()
+  expect player.look().contains("Your rival replaced original green G with new white 1")
+  expect player.press("g").contains(give_up_question) and not player.look().contains("match")
+  expect player.press("y").contains("The hearing")
+  expect Screen(player.frame()).under(:rebuild).berths().all(berth => berth.starts_with(" "))
+
+  result = player.hear_findings("the repaired ship", [(14, 0); 3])
+  expect result.contains("You gave up in round 1. Your rival wins, 3 to 0.")
+  expect player.has_pennant(:repair) and not player.has_pennant(:rebuild)
+  expect player.press("n").contains("[journeyman]") and not player.session.has_quit()
+}
+
+test "if I give up while ahead, the judges find for my ship, and the rival still wins" {
+  var player = player_at(:repair)
+  _ = player.press("gy")
+  result = player.hear_findings("the repaired ship", [(15, 0); 3])
+  expect result.contains("You gave up in round 1. Your rival wins, despite 3 to 0 for you.")
+  expect result.contains("The old name goes to the rebuilt ship.")
+  expect player.has_pennant(:rebuild) and not player.has_pennant(:repair)
+}
+
+test "any key but y goes back from giving up, and does nothing else" {
+  var player = after_first_repair(each("2", "m2"))
+  before = player.look()
+  expect before.contains("◤") and not before.contains("Heap empty")
+
+  key = each("s", "\r", "Y", "g", "q", " ", "\t", "l", "?", "n", "\x1by", "\x1b", "\x1a", "é")
+  if each(true, false) {
+    expect player.press("g").contains("y gives up.") and player.press(key) == before
+  } else {
+    expect player.press("g{key}") == before
+  }
+
+  expect not player.session.has_quit() and player.bout().game.turns_taken == 1
+}
+
+test "a contest plays out as if I'd never been asked" {
+  set_time_limit(120s)
+  var asked = after_first_repair(), unasked = after_first_repair()
+  expect asked.look().contains("Heap :G") and asked.press("gsg\rgYgggq") == unasked.look()
+  expect asked.press("\r").contains("You fitted new blue 2.")
+    and unasked.press("\r") == asked.look()
+  expect asked.bout().game.hull(:rebuild)[0]?.name() == "2"
+
+  // From here on I'm asked on every turn, including after a salvage that may have been refused.
+  while not unasked.bout().is_over() {
+    _ = asked.press("g")
+    _ = asked.wait()
+    expect asked.press("\r") == unasked.look() and asked.wait() == unasked.wait()
+    expect asked.press("ssgs") == unasked.press("ss") and asked.press("l\r") == unasked.press("l\r")
+  }
+
+  expect asked.press("\r\r\r") == unasked.press("\r\r\r") and not asked.bout().has_given_up
+  expect asked.bout().history == unasked.bout().history
+}
+
+test "the rival waits while I'm asked, and never moves once I've given up" {
+  var player = after_first_repair()
+  expect player.press("\r").contains("thinking")
+  player.session.advance(rival_pause - 1ms)
+  expect player.press("g").contains(give_up_question)
+  player.session.advance(1h)
+  expect player.wait().contains(give_up_question) and player.bout().game.turns_taken == 2
+
+  _ = player.press("y")
+  ships = player.bout().game.exhibit()
+  expect ships.rebuilt.filter_map(held => held?.name()) == ["2"]
+  expect ships.repaired.filter_map(held => held?.name()).filter(name => name[0].is_digit()) == ["1"]
+  for keys in ["s", "l\r", "\t ", "\r", "\r"] {
+    _ = player.press(keys)
+    _ = player.wait()
+    expect player.bout().game.exhibit() == ships and player.bout().game.turns_taken == 2
+  }
+
+  expect player.look().contains("You gave up in round 2.")
+}
+
+test "a paste doesn't give up, and nor does a key in a window that's too small" {
+  var player = player_at(:repair)
+  before = player.look()
+  player.session.resize((79, 24))
+  _ = player.press("gy")
+  player.session.resize((80, 24))
+  expect player.look() == before
+  expect player.press("g\x1b[200~y\x1b[201~").contains(give_up_question)
+
+  player.session.resize((79, 24))
+  _ = player.press("y")
+  player.session.resize((80, 24))
+  expect player.look().contains(give_up_question) and player.press("n") == before
+}
+
+fn Player.expect_g_to_do_nothing(edit self) {
+  before = @look()
+  expect @press("g") == before and @press("y") == before
+}
+
+test "g does nothing on the title screen, in the rules or at any hearing" {
+  var player = Player { app: App.new(1) }
+  for keys in ["\t\t", "?", "?1?", "\t", "?gy", "\r", "\r", "\r", "n"] {
+    _ = player.press(keys)
+    player.expect_g_to_do_nothing()
+  }
+
+  _ = player.press("m1")
+  for keys in ["\r\r\rn", "\r\r\rn"] {
+    _ = player.finish()
+    player.expect_g_to_do_nothing()
+    _ = player.press(keys)
+  }
+
+  expect player.look().contains("The final hearing")
+  player.expect_g_to_do_nothing()
+}
+
+test "giving up the first leg gives up the match, and q asks until the result" {
+  var player = after_first_repair("m2")
+  expect player.look().contains("Your rival replaced original white J with new white 1")
+  expect player.press("g").contains("Give up the whole match?")
+  expect player.press("y").contains("First leg · The hearing")
+
+  var listening = copy player
+  for _ in 0..3 {
+    listening.expect_to_be_asked()
+    expect listening.press("n").contains("The hearing")
+    _ = listening.press("\r")
+  }
+
+  _ = listening.press("q")
+  expect listening.session.has_quit()
+
+  result = player.hear_findings("the repaired ship", [(14, 0), (14, 0), (15, 0)])
+  expect result.contains("You gave up in round 1. Your rival wins the match, 3 to 0.")
+  expect player.press("n").contains("[match]")
+  expect player.press("2").contains("First leg · Round 1 of 14")
+}
