@@ -34,6 +34,12 @@ shows how a move would change the counts before you make it. q quits, and nothin
 The plank that the rival has just laid has ◤ ◥ ◣ ◢ at its corners until you move, and the rival's
 line names the berth. Berths run from a to o, along each row from the top left.
 
+### Giving up
+Press g during play, on your turn or the rival's. It asks first, and the contest waits. A small y
+gives up, and any other key goes back. The judges then speak about the ships as they stand, each by
+their own test as always. However they vote, the rival wins, and its ship gets the old name and the
+pennant. Then n returns to the title, with the same rival chosen. The rival never gives up.
+
 ### A match
 Press m on the title screen to switch between a single contest and a match, and then 1 or 2 for your
 first dock. A match is two contests, called legs, against the same rival, and you swap docks for the
@@ -47,7 +53,9 @@ likewise for the rival. The second leg shows the totals, who leads and what your
 the final hearing each judge votes for the higher total, or abstains. Most votes wins the match, and
 equal votes draw it. Who won a leg counts for nothing, and the journeyman and the master know it.
 
-Until a match's final result, q asks first. y quits, and any other key goes back.
+Giving up in either leg gives up the whole match. That leg has its hearing, and nothing follows it.
+
+Until a match's result, q asks first. y quits, and any other key goes back.
 
 ## What's proved
 **Planks**

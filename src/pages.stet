@@ -69,9 +69,9 @@ fn contest_lines() -> List<(Text, Text)> {
     ("Fit", "Lay a plank from your rack in any berth that isn't rotten, or"),
     ("", "one from the mill in an empty berth."),
     ("", "Whatever leaves a hull goes on the heap."),
-    ("", ""),
     ("Rot", "The repair dock must replace {rot.quota} rotten planks, and up to {rot.showing}"),
     ("", "show at once. Its other turns are spare, to use when it likes."),
+    ("Giving up", "g asks first. The judges still speak, but your rival wins."),
     ("", ""),
     ("Dame Oakum", "counts the original planks in each hull."),
     ("Bosun Tenon", "counts the planks in each hull's largest section, wherever it"),
@@ -106,6 +106,7 @@ fn match_lines() -> List<(Text, Text)> {
     ("", "abstains. Most votes wins the match, and equal votes draw it."),
     ("", "Who won a leg counts for nothing."),
     ("", ""),
+    ("Giving up", "In either leg, g gives up the whole match. It asks first."),
     ("Quitting", "During a match, q asks first. Nothing is saved."),
   ]
 }

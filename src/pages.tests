@@ -37,3 +37,9 @@ test "the second page explains how a match is played and decided" {
     )
   )
 }
+
+test "both pages explain g" {
+  expect rules_text()
+    .contains("Giving up g asks first. The judges still speak, but your rival wins")
+  expect rules_text(:matches).contains("In either leg, g gives up the whole match")
+}

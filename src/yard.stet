@@ -193,8 +193,9 @@ pub fn screen(bout: Bout) -> Frame {
   draw_keys(edit frame, [
     ("Arrows", "berth"),
     ("Tab", "plank"),
-    ("Enter", "replace or fit"),
+    ("Enter", "lay it"),
     ("s", "salvage"),
+    ("g", "give up"),
     ("?", "rules"),
     ("q", "quit"),
   ])

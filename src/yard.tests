@@ -269,3 +269,9 @@ test "there are no totals before the second leg" {
   bout = Bout.new(1, :repair, :apprentice, each(Stage.single, Stage.first_leg))
   expect not screen(bout).text().contains("TOTALS")
 }
+
+test "the row of keys fits, and has g on either turn" {
+  shown = Screen(screen(Bout.new(1, each(Dock.all), :apprentice)))
+  expect shown.lines[23].trim()
+    == "Arrows berth  Tab plank  Enter lay it  s salvage  g give up  ? rules  q quit"
+}
