@@ -1,6 +1,6 @@
 import random
 import ./eye { Theme, contrast, easy_to_read }
-import ./helpers { play_at_random }
+import ./helpers { finish_at_random, play_at_random }
 import ./reader { Screen }
 import ./rival { Skill }
 import ./ship { Dock }
@@ -719,4 +719,67 @@ test "giving up the first leg gives up the match, and q asks until the result" {
   expect result.contains("You gave up in round 1. Your rival wins the match, 3 to 0.")
   expect player.press("n").contains("[match]")
   expect player.press("2").contains("First leg · Round 1 of 14")
+}
+
+// The seeds and moves in the next two tests were found by searching for the owner's counts.
+test "I give up late against the master, who is still chosen for a contest with a usual result" {
+  set_time_limit(120s)
+  var player = Player { app: App.new(1079) }
+  _ = player.press("\t1")
+  planks = [15, 18, 16, 19, 22, 23, 21, 25, 26, 28, 29, 27]
+  for turn, berth in [12, 10, 1, 10, 14, 14, 11, 6, 3, 2, 4, 8] {
+    if edit player.app.scene is :contest(current) { current.try_move(:lay(planks[turn], berth)) }
+    _ = player.wait()
+  }
+
+  expect player.look().contains("Round 13 of 14") and player.look().contains(" 2 to replace")
+  _ = player.press("gy")
+  player.expect_g_to_do_nothing()
+  result = player.hear_findings("the rebuilt ship", [(6, 5), (4, 2), (9, 7)])
+  expect result.contains("You gave up in round 13. Your rival wins, 3 to 0.")
+  expect result.contains("The old name goes to the rebuilt ship.")
+  expect player.has_pennant(:rebuild) and not player.has_pennant(:repair)
+
+  expect player.press("n").contains("[master]") and player.press("1").contains("Round 1 of 14")
+  usual = player.play_leg(0)
+  expect player.bout().game.turns_taken == 28 and player.bout().skill is :master
+  expect usual.contains("n new contest") and not usual.contains("gave up")
+}
+
+test "giving up the second leg ends the match with no final hearing" {
+  var player = match_at(437, :repair), rng = random.new(0)
+  if edit player.app.scene is :contest(current) { finish_at_random(edit current, edit rng) }
+  expect player.hear_findings("the rebuilt ship", [(7, 4), (4, 1), (10, 6)]).contains("this leg")
+
+  expect player.press("ng").contains("Give up the whole match?")
+  expect player.press("y").contains("Second leg · The hearing")
+  player.expect_to_be_asked()
+  result = player.hear_findings("the repaired ship", [(15, 0); 3])
+  expect result.contains("You gave up in round 1. Your rival wins the match, 3 to 0.")
+
+  if each(true, false) {
+    _ = player.press("q")
+    expect player.session.has_quit()
+  } else {
+    expect player.press("n").contains("[match]") and player.app.scene is :title
+  }
+}
+
+test "whatever keys are pressed, only g and y give up, and then no plank moves" (seed: u64) {
+  set_time_limit(120s)
+  var player = Player { app: App.new(seed) }, rng = random.new(seed)
+  _ = player.press("\t\t")
+  keys = ["\r", "\r", "s", "l", "\t", "g", "g", "y", "??", "n", "m", "1", "2"]
+  for _ in 0..100 {
+    (before, key) = (copy player.app, keys[rng.below(keys.size)])
+    _ = player.press(key)
+    _ = player.wait()
+    :contest(was) = before.scene else continue
+    :contest(now) = player.app.scene else continue
+    is_agreed = before.question == :give_up and key == "y"
+    expect now.has_given_up == (was.has_given_up or is_agreed)
+    if now.has_given_up {
+      expect now.game.exhibit() == was.game.exhibit() and now.history == was.history
+    }
+  }
 }

@@ -1,5 +1,5 @@
-// Plays a whole contest and then a whole match against the strongest rival, by typing into the
-// built program, PROGRAM, on a terminal of its own.
+// Plays a whole contest and then a whole match against the strongest rival, and gives up another
+// match, by typing into the built program, PROGRAM, on a terminal of its own.
 import exec
 import net
 import settings
@@ -44,6 +44,20 @@ fn play_match(terminal: net.Conn, edit screen: tui.Pane) {
   wait_for(terminal, edit screen, "n title screen")
 }
 
+// Gives up with just the last turn of the first leg left, which is mine.
+fn give_up_match(terminal: net.Conn, edit screen: tui.Pane) {
+  terminal.add("2".bytes)
+  for round in 1..=14 {
+    wait_for(terminal, edit screen, "First leg · Round {round} of 14")
+    wait_for(terminal, edit screen, "Enter to")
+    terminal.add(if round < 14 { "\rl" } else { "g" })
+  }
+
+  wait_for(terminal, edit screen, "Give up the whole match?")
+  terminal.add("y\r\r\r".bytes)
+  wait_for(terminal, edit screen, "You gave up in round 14. Your rival wins the match")
+}
+
 fn main() {
   program = settings.program("PROGRAM") else panic("PROGRAM isn't set")
   options = exec.Start {
@@ -80,6 +94,8 @@ fn main() {
   wait_for(terminal, edit screen, "Your rival wins")
   terminal.add("n".bytes)
   play_match(terminal, edit screen)
+  terminal.add("n".bytes)
+  give_up_match(terminal, edit screen)
   terminal.add("q".bytes)
 
   // Read to the end, since it can't end while the terminal's buffer is full.
