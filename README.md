@@ -68,8 +68,8 @@ Until a match's result, q asks first. y quits, and any other key goes back.
   it happened.
 
 **Moves**
-- The docks take turns. Every legal move is accepted, and no other. A refused move changes nothing
-  in the contest, and the reason that's handed to the screen for it is true.
+- The docks take turns. Until you give up, every legal move is accepted, and no other. A refused
+  move changes nothing in the contest, and the reason that's handed to the screen for it is true.
 - Until the last turn there's always a legal move, and by then the repair dock has replaced all
   that it owed. Only a new plank in one of its rotten berths counts toward that.
 - Only a plank that has never left its berth can rot. The rot stays put until it's replaced or
@@ -93,6 +93,12 @@ Until a match's result, q asks first. y quits, and any other key goes back.
   and whoever won a leg. Counting those votes always ends, and never crashes.
 - If each of you gets the counts in each dock that the other did, every judge abstains.
 
+**Giving up**
+- It leaves the ships as they stand. After it no plank in that contest moves, and it can't be taken
+  back. No move, yours or the rival's, counts as giving up.
+- The winner that's handed to the hearing is then the rival, whatever the votes.
+- Only the title screen follows the result, even in a match.
+
 **The rival**
 - It always finds a legal move, and makes just that one, in its own dock, by the same rules as you.
 - So long as the plank that you've picked is still in your reach, the rival's move leaves it picked,
@@ -115,6 +121,9 @@ libraries work as documented. Tests cover:
 - **The rest of a match.** Going from leg to leg to the final hearing, that the second leg's mill
   and rot are drawn afresh, that the rival plays for the totals before its last move, and that q
   asks first.
+- **The rest of giving up.** That g asks first, that the contest waits, and that going back changes
+  nothing. They also read the hearing after giving up on every turn of a sample of contests, while
+  ahead, level and behind, and check each speech, the votes, the round and the pennant.
 - That matches haven't changed single contests. Twelve that were recorded before still play alike.
 - **The rest of the rival's blindness.** Its luck is separate from the contest's, and how the
   contest stands doesn't settle which paint is sawn or which plank rots next.
