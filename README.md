@@ -68,13 +68,13 @@ Until a match's result, q asks first. y quits, and any other key goes back.
   it happened.
 
 **Moves**
-- The docks take turns. Until you give up, every legal move is accepted, and no other. A refused
-  move changes nothing in the contest, and the reason that's handed to the screen for it is true.
-- Until the last turn there's always a legal move, and by then the repair dock has replaced all
-  that it owed. Only a new plank in one of its rotten berths counts toward that.
-- Only a plank that has never left its berth can rot. The rot stays put until it's replaced or
-  nothing more is owed. Until then three planks show it, unless fewer than that have never
-  left their berths.
+- The docks take turns. While a contest is on, every legal move is accepted, and no other. A refused
+  move changes nothing in the contest, and the reason for refusing it is true.
+- There's a legal move on every turn. If a contest is played to the end, the repair dock makes all
+  11 repairs. Only a new plank in one of its rotten berths counts as a repair.
+- Only a plank that has never left its berth can rot. It stays rotten until it's replaced or the
+  repairs are done. While repairs are owed, three planks are rotten, unless fewer than three are
+  left that could rot.
 
 **Judges**
 - Each judge's count is the one in the table, and they vote for a dock just when its count is
@@ -89,15 +89,16 @@ Until a match's result, q asks first. y quits, and any other key goes back.
   and no move changes the counts that were carried over.
 - A judge's total for each of you is their count for the ship that you built in the first leg, plus
   their count for yours in the second. Those are the totals that the final hearing is given.
-- A judge votes for a shipwright just when their total is higher, whatever the other judges count
-  and whoever won a leg. Counting those votes always ends, and never crashes.
-- If each of you gets the counts in each dock that the other did, every judge abstains.
+- At the final hearing, each judge votes for the higher total or abstains if they're level, whatever
+  the other judges count and whoever won a leg. Counting those votes always ends, and never crashes.
+- If you and the rival get the same counts in the repair dock, and the same in the rebuilding dock,
+  every judge abstains at the final hearing.
 
 **Giving up**
 - It leaves the ships as they stand. After it no plank in that contest moves, and it can't be taken
   back. No move, yours or the rival's, counts as giving up.
-- The winner that's handed to the hearing is then the rival, whatever the votes.
-- Only the title screen follows the result, even in a match.
+- The rival is then the winner, whatever the votes.
+- In a match, no further leg or final hearing follows.
 
 **The rival**
 - It always finds a legal move, and makes just that one, in its own dock, by the same rules as you.
@@ -107,7 +108,8 @@ Until a match's result, q asks first. y quits, and any other key goes back.
   skill and its own luck. It never reads the luck that decides the mill and the rot, and its
   thinking uses none of that up.
 - When the journeyman or the master has a match's last move, it wins if any legal move would, and
-  otherwise draws if any would.
+  otherwise draws if any would. This is proved only for the wins and draws that it foresees. That
+  it foresees them all is only tested.
 
 ## What's only tested
 The proofs stop at the state of a contest or a match, and say nothing of keys or screens. They take
@@ -121,9 +123,9 @@ libraries work as documented. Tests cover:
 - **The rest of a match.** Going from leg to leg to the final hearing, that the second leg's mill
   and rot are drawn afresh, that the rival plays for the totals before its last move, and that q
   asks first.
-- **The rest of giving up.** That g asks first, that the contest waits, and that going back changes
-  nothing. They also read the hearing after giving up on every turn of a sample of contests, while
-  ahead, level and behind, and check each speech, the votes, the round and the pennant.
+- **The rest of giving up.** That g asks first, that the contest waits, that only y gives up, and
+  that going back changes nothing. They also give up on every turn of a sample of contests, while
+  ahead, level and behind, and check each speech, the votes, the result line and the pennant.
 - That matches haven't changed single contests. Twelve that were recorded before still play alike.
 - **The rest of the rival's blindness.** Its luck is separate from the contest's, and how the
   contest stands doesn't settle which paint is sawn or which plank rots next.
