@@ -1,11 +1,7 @@
 # Notes
 
 ## Open questions about the spec
-- **Should the judges side with the rival when I give up without being behind?** The ticket says
-  that the hearing "always ends in the rival's favor", and in all of its cases the rival is ahead.
-  But I can give up while I'm ahead or level, as the repair dock is in round 1, and rule 3 doesn't
-  let a judge be swayed by that. So the judges still speak and vote by their own tests, even for my
-  ship, and the result gives those votes. The rival wins anyway, with the old name and the pennant.
+None.
 
 ## Rules that must always hold
 1. Every plank is in exactly one place, and no berth holds two.
