@@ -31,10 +31,17 @@ fn Player.press(edit self, keys: Str) -> Text {
   @look()
 }
 
+// Lets the rival's pause go by, and then any other timers, so that its turn is over.
 fn Player.wait(edit self) -> Text {
   _ = @look()
   @session.advance(rival_pause)
-  @look()
+  var screen = @look()
+  while @session.next_timeout() is some(delay) {
+    @session.advance(delay)
+    screen = @look()
+  }
+
+  screen
 }
 
 test "the first screen shows the old ship, its rot, and what Enter would do" {
@@ -782,4 +789,39 @@ test "whatever keys are pressed, only g and y give up, and then no plank moves" 
       expect now.game.exhibit() == was.game.exhibit() and now.history == was.history
     }
   }
+}
+
+const thinking = "Your rival is thinking…"
+
+// Starts in the rebuilding dock with --seed 5, against the master. Stops at the last screen that
+// says that it's thinking, when the time has come to draw the next.
+fn just_before_masters_move() -> Player {
+  var player = Player { app: App.new(5) }
+  _ = player.press("\t2")
+  loop {
+    player.session.advance(player.session.next_timeout() else panic("the master is to move"))
+    var ahead = copy player
+    if not ahead.look().contains(thinking) { return player }
+    player = ahead
+  }
+}
+
+test "Enter, Space and s do nothing just before the rival's move is shown, and act just after" {
+  var player = just_before_masters_move()
+  _ = player.press(each("\r", " ", "s"))
+  screen = player.wait()
+  expect screen.contains("Round 1 of 14") and screen.contains("Enter to fit new white 1.")
+  expect screen.contains("Your rival replaced original blue M with new blue 2 at berth m.")
+  expect player.bout().game.hull(:rebuild) == ship.empty_hull
+
+  _ = player.press("\r")
+  expect player.bout().game.hull(:rebuild)[0]?.name() == "1"
+}
+
+test "g just before the rival's move is shown asks before that move is made" {
+  var player = just_before_masters_move()
+  expect player.press("g").contains(give_up_question)
+  _ = player.press("y")
+  result = player.hear_findings("the repaired ship", [(15, 0); 3])
+  expect result.contains("You gave up in round 1. Your rival wins, 3 to 0.")
 }

@@ -1,8 +1,7 @@
-// Plays a whole contest and then a whole match against the strongest rival, and gives up another
-// match, by typing into the built program, PROGRAM, on a terminal of its own.
+// Types into the built program, PROGRAM, on a terminal of its own. It presses keys while the
+// strongest rival thinks, plays a whole contest and a whole match against it, and gives up another.
 import exec
 import net
-import settings
 import tasks
 import extra/tui
 
@@ -58,8 +57,7 @@ fn give_up_match(terminal: net.Conn, edit screen: tui.Pane) {
   wait_for(terminal, edit screen, "You gave up in round 14. Your rival wins the match")
 }
 
-fn main() {
-  program = settings.program("PROGRAM") else panic("PROGRAM isn't set")
+fn start(command: exec.Command) -> exec.Child {
   options = exec.Start {
     input: :terminal,
     output: :terminal,
@@ -68,7 +66,54 @@ fn main() {
     input_permit: exec.any_input(),
   }
 
-  :started(child) = exec.start(program, options) else panic("it didn't start")
+  :started(child) = exec.start(command, options) else panic("it didn't start")
+  child
+}
+
+// Presses keys `delay` into the master's first turn, and expects them to lead to `text`. The
+// program is held still meanwhile, which makes its turn a long one, and shows just what was on the
+// screen at the time. Returns false if the master had moved already.
+fn press_on_masters_turn(program: Setting, delay: Duration, keys: Str, text: Str) -> Bool {
+  child = start("{program} --seed 5")
+  terminal = Exec.stream(child, :input) else panic("it has no terminal")
+  var screen = tui.Pane.new(80, 24, 0)
+  wait_for(terminal, edit screen, "Run the repair dock")
+  terminal.add("\t2".bytes)
+  wait_for(terminal, edit screen, "Your rival is thinking…")
+  _ = tasks.sleep(delay)
+
+  _ = Exec.signal(child, :stop, false)
+  while (tasks.limit_waits(500ms, () => terminal.next()) catch _ { none }) is some(output) {
+    _ = screen.push(output)
+  }
+
+  if not screen.frame(0).text().contains("Your rival is thinking…") { return false }
+  terminal.add(keys.bytes)
+  _ = tasks.sleep(50ms)
+  _ = Exec.signal(child, :cont, false)
+  wait_for(terminal, edit screen, text)
+
+  // If I'd moved, it would be round 2.
+  terminal.add("gy\r\r\r".bytes)
+  wait_for(terminal, edit screen, "You gave up in round 1. Your rival wins, 3 to 0.")
+  true
+}
+
+// The master pauses for 600 ms, and then thinks for about 100.
+fn press_while_master_thinks(program: Setting) {
+  for (keys, text) in [("\r s", "Enter to fit new white 1."), ("gy", "This one has 15 planks")] {
+    for delay in [610ms, 300ms] {
+      is_tried = [1, 2, 3, 4, 5].any(_ => press_on_masters_turn(program, delay, keys, text))
+      if not is_tried { panic("the master always moved within {delay}") }
+    }
+  }
+}
+
+fn main() {
+  program = Env.get("PROGRAM") else panic("PROGRAM isn't set")
+  press_while_master_thinks(program)
+
+  child = start("{program}")
   terminal = Exec.stream(child, :input) else panic("it has no terminal")
   var screen = tui.Pane.new(80, 24, 0)
   wait_for(terminal, edit screen, "Run the repair dock")
