@@ -825,3 +825,40 @@ test "g just before the rival's move is shown asks before that move is made" {
   result = player.hear_findings("the repaired ship", [(15, 0); 3])
   expect result.contains("You gave up in round 1. Your rival wins, 3 to 0.")
 }
+
+fn Player.own_moves(self) -> Size {
+  bout = @bout()
+  bout.history.count(turn => turn.dock == bout.player)
+}
+
+// A key can come at any time between one screen and the next, even together with a timer.
+test "a key counts on the turn that the screen showed when it was pressed" (
+  seed: u64,
+  dock: Dock,
+  is_match: Bool,
+) {
+  set_time_limit(120s)
+  var player = Player { app: App.new(seed) }, rng = random.new(seed)
+  var screen = player.press("\t\t{if is_match { "m" } else { "" }}{Int(dock) + 1}")
+  keys = ["", "", "", "", "", "", "\r", " ", "s", "\r\r", "g", "\t", "h", "j", "k", "l"]
+  while not screen.contains("The hearing") {
+    (seen, before) = (screen, copy player)
+    delays = [1us, 1h, player.session.next_timeout() else 1ms]
+    player.session.advance(delays[rng.below(delays.size)])
+    key = keys[rng.below(keys.size)]
+    screen = player.press(key)
+
+    is_move = ["\r", " ", "s", "\r\r"].has(key)
+    if seen.contains(thinking) {
+      expect player.own_moves() == before.own_moves() and not screen.contains("Bosun Tenon: ")
+      if key == "g" { expect player.bout().history == before.bout().history }
+    } else if seen.contains("Enter to") and is_move and key != "s" {
+      expect player.own_moves() == before.own_moves() + 1
+    }
+
+    if key == "g" {
+      expect screen.contains("Give up the")
+      screen = player.press("n")
+    }
+  }
+}
