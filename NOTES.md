@@ -18,6 +18,7 @@ None.
 10. With the same seed and moves, a single contest plays out as it did before there were matches.
 11. Once I've given up, no plank moves, and the rival wins.
 12. Being asked whether I give up, and going back, changes nothing.
+13. No key makes my move before I've been shown the rival's. README.md gives the limit of this.
 
 ## Other rules that a user would notice
 - A section counts whether it's rebuilt mirrored, turned or bent: the top row, ABCDE, still counts
@@ -35,6 +36,8 @@ None.
   including the chosen one, and counts the rest. Nothing scrolls the heap or the rival's rack.
 - The repair dock moves first in each round. The contest waits while the rules are open, or while
   the window is too small.
+- The rival's move waits until the keys that I've already pressed have been dealt with. A held key
+  doesn't delay it, but an unbroken stream of about a thousand a second does.
 - The plank that the rival has just laid is marked until I move, and its line names the berth. A
   refused move leaves the mark, and a hearing has none.
 - The choice between a single contest and a match lasts until I change it or quit.

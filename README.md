@@ -34,6 +34,12 @@ shows how a move would change the counts before you make it. q quits, and nothin
 The plank that the rival has just laid has ◤ ◥ ◣ ◢ at its corners until you move, and the rival's
 line names the berth. Berths run from a to o, along each row from the top left.
 
+A key that you press while the screen says that the rival is thinking counts as pressed on its turn,
+however long it thinks. So Enter, Space and s do nothing, and g asks before its move is made. Once
+that move is on the screen, your keys act at once. There's one limit: the program can't tell when
+your terminal shows a screen. A key that you press while the move is on its way there counts as
+pressed after it. That instant is about a millisecond, plus any lag of your terminal or connection.
+
 ### Giving up
 Press g during play, on your turn or the rival's. It asks first, and the contest waits. A small y
 gives up, and any other key goes back. The judges then speak about the ships as they stand, each by
@@ -126,6 +132,8 @@ libraries work as documented. Tests cover:
 - **The rest of giving up.** That g asks first, that the contest waits, that only y gives up, and
   that going back changes nothing. They also give up on every turn of a sample of contests, while
   ahead, level and behind, and check each speech, the votes, the result line and the pennant.
+- **When a key counts.** They press keys at random moments in whole contests, and while the built
+  program is thinking, and check that each counts on the turn that the screen was showing.
 - That matches haven't changed single contests. Twelve that were recorded before still play alike.
 - **The rest of the rival's blindness.** Its luck is separate from the contest's, and how the
   contest stands doesn't settle which paint is sawn or which plank rots next.

@@ -17,6 +17,9 @@ pub fn Hearing.next(self) -> Hearing {
   if Judge.all.get(Int(judge) + 1) is some(next) { :speaking(next) } else { :announced }
 }
 
+// The rival's choice, and the state of its luck afterward.
+pub type Plan = (Move, Rng)
+
 pub type Bout {
   pub readonly game: Game,
   pub readonly player: Dock,
@@ -29,6 +32,8 @@ pub type Bout {
   pub readonly refusal: Refusal? = none,
   pub readonly has_given_up: Bool = false,
   pub readonly hearing: Hearing = :speaking(:timber),
+  // What the rival has decided on, until it makes that move.
+  pub readonly plan: Plan? = none,
   // Both legs of a match are dealt from this.
   seed: u64,
   // These are kept apart, so that the rival's imagined contests say nothing about the real one.
@@ -39,6 +44,20 @@ pub type Bout {
   claim @history.size == @game.turns_taken
   // The chosen plank is always at the mill or on the player's rack.
   claim @game.planks_in_reach(@player).has(@chosen)
+  // Thinking ahead of time doesn't change the rival's move, which stays legal until it's made.
+  claim if @plan is some(plan) {
+    identical(plan, decision(@game, @skill, @stage, @rival_luck))
+      and @game.mover() != @player
+      and @game.allows(plan.0)
+  }
+  // If that's a match's last move, it stays the best.
+  claim if @plan is some(plan) and @skill is not :apprentice and @stage is :second_leg(first) {
+    @game.turns_left(:repair) > 0 or every move: Move {
+      if @game.allows(move) {
+        rival.result_after(@game, move, first) <= rival.result_after(@game, plan.0, first)
+      }
+    }
+  }
   // A contest that's been played out can't be given up.
   claim not (@has_given_up and @game.is_over())
   // **Once I've given up, no plank moves,** and there's no taking it back.
@@ -201,10 +220,22 @@ pub fn Bout.try_move(edit self, move: Move) {
   @chosen = planks.first_where(plank => plank.is_original()) else planks[0]
 }
 
-// The rival's choice, and the state of its luck afterward. Only claims use this.
-fn decision(game: Game, skill: Skill, stage: Stage, take rival_luck: Rng) -> (Move, Rng) {
+// What the rival would decide. Only claims use this.
+fn decision(game: Game, skill: Skill, stage: Stage, take rival_luck: Rng) -> Plan {
   move = rival.choose(game, skill, stage, edit rival_luck)
   (move, rival_luck)
+}
+
+// The slow part of the rival's turn, which is done just once, and moves nothing.
+pub fn Bout.let_rival_think(edit self) {
+  require @is_rivals_turn()
+  claim never panics
+  claim @plan is not none and identical(self, Bout { ..old self, plan: @plan })
+
+  if @plan is not none { return }
+  var rival_luck = @rival_luck
+  move = rival.choose(@game, @skill, @stage, edit rival_luck)
+  @plan = (move, rival_luck)
 }
 
 pub fn Bout.take_rivals_turn(edit self) {
@@ -235,7 +266,9 @@ pub fn Bout.take_rivals_turn(edit self) {
     }
   }
 
-  move = rival.choose(@game, @skill, @stage, edit @rival_luck)
+  @let_rival_think()
+  (move, rival_luck) = @plan.take() else panic("the rival has thought")
+  @rival_luck = rival_luck
   deed = @game.play(move, edit @luck) catch _ { panic("the rival only chooses legal moves") }
   @history.push(Turn { dock: @player.other(), move, deed })
 

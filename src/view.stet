@@ -11,6 +11,12 @@ import ./yard
 // Long enough to see your own move before the rival's.
 const rival_pause = 600ms
 
+// A timer this short fires once the screen has been drawn, and before any later key.
+const next_frame = 1us
+
+// How far the rival's turn has got. Its move is drawn first, and only then made.
+type Progress = pausing | decided | drawing
+
 data Direction { arrow: Key, letter: Char, across: Int, down: Int }
 
 const directions = [
@@ -99,7 +105,7 @@ fn show_title(edit app: App) {
 }
 
 fn show_contest(edit bout: Bout) {
-  show_centered(yard.screen(bout))
+  if bout.is_rivals_turn() { show_rivals_turn(edit bout) } else { show_centered(yard.screen(bout)) }
   for way in directions {
     if ui.is_pressed(way.arrow) or ui.is_pressed(:char(way.letter)) {
       bout.move_cursor(way.across, way.down)
@@ -110,9 +116,44 @@ fn show_contest(edit bout: Bout) {
   if ui.is_pressed(:tab, mods: :shift) { bout.choose_next(-1) }
   if is_confirmed() { bout.try_move(bout.aimed_move()) }
   if ui.is_pressed(:char('s')) { bout.try_move(:salvage) }
-  if bout.is_rivals_turn() and ui.after("rival {bout.game.turns_taken}", rival_pause) {
-    bout.take_rivals_turn()
+}
+
+// The rival's turn starts again with its pause if another screen comes between.
+fn show_rivals_turn(edit bout: Bout) {
+  ui.with_state(
+    "rival",
+    "{bout.game.turns_taken}",
+    Progress.pausing,
+    kept => Progress.from_name(try kept.utf8()),
+    (progress, edit kept) => kept.extend(progress.name),
+    (edit progress) => show_progress(edit bout, edit progress),
+  )
+}
+
+// No key is read while the rival thinks, and a timer goes before the keys that are waiting. So it
+// stays the rival's turn until its move has been drawn, and a waiting key puts that drawing off.
+fn show_progress(edit bout: Bout, edit progress: Progress) {
+  show_centered(if progress is :drawing { screen_after_rival(bout) } else { yard.screen(bout) })
+  ui.intercept_keys(_ => {
+    if progress is :drawing { progress = :decided }
+    false
+  })
+
+  if ui.after(progress.name, if progress is :pausing { rival_pause } else { next_frame }) {
+    match progress {
+      :pausing => {
+        bout.let_rival_think()
+        progress = :decided
+      }
+      :decided => progress = :drawing
+      :drawing => bout.take_rivals_turn()
+    }
   }
+}
+
+fn screen_after_rival(take bout: Bout) -> Frame {
+  bout.take_rivals_turn()
+  if bout.is_over() { verdict.screen(bout) } else { yard.screen(bout) }
 }
 
 fn show_hearing(edit bout: Bout) {

@@ -453,7 +453,7 @@ test "no keys can break a match" (seed: u64, first_dock: Dock) {
     screen = player.press(keys[rng.below(keys.size)])
     expect screen.contains("q quit") != screen.contains(question)
     expect not player.session.has_quit()
-    player.session.advance(rival_pause)
+    if screen.contains(thinking) { _ = player.wait() } else { player.session.advance(rival_pause) }
   }
 
   expect player.app.scene is :final_hearing(_)
@@ -818,6 +818,25 @@ test "Enter, Space and s do nothing just before the rival's move is shown, and a
   expect player.bout().game.hull(:rebuild)[0]?.name() == "1"
 }
 
+test "keys that keep coming hold the rival's move back only until there's a gap" {
+  var player = just_before_masters_move()
+  key = each("\r", "lh", "gn", "??")
+  for _ in 0..20 {
+    expect player.press(key).contains(thinking)
+    player.session.advance(1ms)
+  }
+
+  expect player.wait().contains("with new blue 2 at berth m.") and player.own_moves() == 0
+}
+
+test "the rival pauses on its next turn too, however quickly I answer its move" {
+  var player = just_before_masters_move()
+  expect player.look().contains("Enter to fit")
+  player.session.advance(1ms)
+  expect player.press("\r").contains("You fitted new white 1.")
+  expect player.session.next_timeout() == rival_pause
+}
+
 test "g just before the rival's move is shown asks before that move is made" {
   var player = just_before_masters_move()
   expect player.press("g").contains(give_up_question)
@@ -852,6 +871,9 @@ test "a key counts on the turn that the screen showed when it was pressed" (
     if seen.contains(thinking) {
       expect player.own_moves() == before.own_moves() and not screen.contains("Bosun Tenon: ")
       if key == "g" { expect player.bout().history == before.bout().history }
+
+      // Keys that come while it thinks are read after the next screen, so that mustn't show a move.
+      if before.bout().plan is none and key != "g" { expect screen.contains(thinking) }
     } else if seen.contains("Enter to") and is_move and key != "s" {
       expect player.own_moves() == before.own_moves() + 1
     }
