@@ -884,3 +884,35 @@ test "a key counts on the turn that the screen showed when it was pressed" (
     }
   }
 }
+
+const too_small = "Make the window at least"
+
+fn Player.resize(edit self, columns: Int, rows: Int) -> Text {
+  @session.resize((columns, rows))
+  @look()
+}
+
+test "q asks in a window that's too small, and going back leaves the match as it was" {
+  var player = Player { app: App.new(5) }
+  before = player.press("m1")
+  message = player.resize(79, 24)
+  expect message.contains(too_small) and player.press("q").contains(question)
+  expect player.press("s") == message and player.resize(80, 24) == before
+
+  _ = player.resize(79, 24)
+  expect player.press("q").contains(question) and not player.session.has_quit()
+  _ = player.press("y")
+  expect player.session.has_quit()
+}
+
+test "if the window is narrowed while I'm asked whether I give up, only q and then y act" {
+  var player = Player { app: App.new(5) }
+  _ = player.press("m1g")
+  _ = player.resize(30, 5)
+  expect player.press("y").contains(too_small)
+  expect not player.session.has_quit() and not player.bout().has_given_up
+
+  expect player.press("q").contains(question) and not player.session.has_quit()
+  _ = player.press("y")
+  expect player.session.has_quit() and not player.bout().has_given_up
+}
