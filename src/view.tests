@@ -1,6 +1,6 @@
 import random
 import ./eye { Theme, contrast, easy_to_read }
-import ./helpers { finish_at_random, play_at_random }
+import ./helpers { finish_at_random, play_at_random, play_until }
 import ./reader { Screen }
 import ./rival { Skill }
 import ./ship { Dock }
@@ -915,4 +915,47 @@ test "if the window is narrowed while I'm asked whether I give up, only q and th
   expect player.press("q").contains(question) and not player.session.has_quit()
   _ = player.press("y")
   expect player.session.has_quit() and not player.bout().has_given_up
+}
+
+// The window may be too small either way, or both, down to one cell.
+fn random_size(edit rng: random.Rng) -> (Int, Int) {
+  if rng.below(3) > 0 { return (80, 24) }
+  ([1, 2, 30, 79, 80][rng.below(5)], [1, 2, 5, 23, 24][rng.below(5)])
+}
+
+test "whatever the window's size, only q and then y end a match before its result" (
+  seed: u64,
+  first_dock: Dock,
+) {
+  set_time_limit(120s)
+  var player = match_at(seed, first_dock), rng = random.new(seed)
+  while player.app.scene.is_mid_match() {
+    // Try some keys at this point in the match, on a copy, since they may end it.
+    var trying = copy player, last_key = ""
+    for _ in 0..6 {
+      (columns, rows) = random_size(edit rng)
+      trying.session.resize((columns, rows))
+      (before, key) = (copy trying.app, ["q", "q", "y", "y", "g", "?", "s"][rng.below(7)])
+      _ = trying.press(key)
+      is_agreed = before.question == :quit and key == "y"
+      expect trying.session.has_quit() == is_agreed
+      if is_agreed {
+        expect last_key == "q"
+        break
+      }
+
+      if key == "q" and before.question is none { expect trying.app.question == :quit }
+      if columns < 80 or rows < 24 {
+        expect trying.app.scene.is_in_play() == before.scene.is_in_play()
+      }
+
+      last_key = key
+    }
+
+    if edit player.app.scene is :contest(current) and not current.is_over() {
+      play_until(edit current, min(current.game.turns_taken + 7, 28), edit rng)
+    } else {
+      _ = player.press(if player.app.scene.next() is none { "\r" } else { "n" })
+    }
+  }
 }
