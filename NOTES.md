@@ -19,6 +19,7 @@ None.
 11. Once I've given up, no plank moves, and the rival wins.
 12. Being asked whether I give up, and going back, changes nothing.
 13. No key makes my move before I've been shown the rival's. README.md gives the limit of this.
+14. Until a match's result, q alone never ends it, whatever the window's size.
 
 ## Other rules that a user would notice
 - A section counts whether it's rebuilt mirrored, turned or bent: the top row, ABCDE, still counts
@@ -54,8 +55,10 @@ None.
 - During play, on either turn, g asks whether I give up. It does nothing on the title screen, in the
   rules, at a hearing or in a window that's too small. The rival never gives up.
 - The contest waits at either question, and only a small y agrees. Any other key, even Ctrl-Z, goes
-  back and does nothing else, and a paste is ignored. Ctrl-C, and q in a window that's too small,
-  quit at once.
+  back and does nothing else, and a paste is ignored. Ctrl-C quits at once.
+- A window that's too small shows as much of q's question as fits, and takes its answer. The
+  question about giving up waits unseen there, so y never gives up. In a match, q then asks its own
+  question in place of that one.
 - Giving up leads straight to the hearing, with the ships as they stand. Its result names the round
   that the screen was showing, and gives the votes and whom they favor. n then returns to the title,
   with the same choices.

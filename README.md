@@ -61,7 +61,8 @@ equal votes draw it. Who won a leg counts for nothing, and the journeyman and th
 
 Giving up in either leg gives up the whole match. That leg has its hearing, and nothing follows it.
 
-Until a match's result, q asks first. y quits, and any other key goes back.
+Until a match's result, q asks first, even in a window that's too small to play in. y quits, and any
+other key goes back.
 
 ## What's proved
 **Planks**
@@ -128,7 +129,7 @@ libraries work as documented. Tests cover:
   the planks and banners can be read on both a black and a white terminal.
 - **The rest of a match.** Going from leg to leg to the final hearing, that the second leg's mill
   and rot are drawn afresh, that the rival plays for the totals before its last move, and that q
-  asks first.
+  asks first in a window of any size.
 - **The rest of giving up.** That g asks first, that the contest waits, that only y gives up, and
   that going back changes nothing. They also give up on every turn of a sample of contests, while
   ahead, level and behind, and check each speech, the votes, the result line and the pennant.

@@ -1,5 +1,5 @@
 // The title screen, the rules, and the questions that come before quitting or giving up.
-import extra/tui { Frame, Style }
+import extra/tui { Frame, Run, Style }
 import ./game
 import ./picture
 import ./rival { Skill }
@@ -147,11 +147,21 @@ table wording(question: Question, is_match: Bool) -> Str {
   :give_up | true  => "Give up the whole match? Your rival will win."
 }
 
+fn Question.answers(self) -> Text { "y {@yes}. Any other key goes back." }
+
 pub fn asking(question: Question, is_match: Bool) -> Frame {
   var frame = Frame.new((yard.width, yard.height))
   yard.draw_title(edit frame, "")
   frame.put(23, 10, wording(question, is_match), yard.bold)
-  frame.put(23, 12, "y {question.yes}. Any other key goes back.", Style {})
+  frame.put(23, 12, question.answers(), Style {})
+  frame
+}
+
+// As much of q's question as fits in a window that's too small for the page.
+pub fn asking_to_quit(columns: Size, rows: Size) -> Frame {
+  var frame = Frame.new((columns, rows))
+  text = "{wording(:quit, is_match: true)} {Question.quit.answers()}"
+  for row, line in tui.wrap([Run { text }], columns) { frame.put_row(0, row, line) }
   frame
 }
 

@@ -29,13 +29,10 @@ const directions = [
 pub fn show(edit app: App) {
   ui.with_size((columns, rows) => {
     if columns < yard.width or rows < yard.height {
-      ui.text("Make the window at least {yard.width} by {yard.height}, or press q to quit.")
-      return
-    }
-
-    if app.question is some(question) { return show_question(edit app, question) }
-    if app.scene.is_mid_match() and ui.is_pressed(:char('q')) {
-      app.question = :quit
+      show_small_window(edit app, columns, rows)
+    } else if app.question is some(question) {
+      show_centered(pages.asking(question, app.scene.is_mid_match()))
+      take_answer(edit app, question)
     } else if app.rules_page is some(page) {
       show_rules(edit app, page)
     } else if app.scene.is_in_play() and ui.is_pressed(:char('g')) {
@@ -46,8 +43,20 @@ pub fn show(edit app: App) {
     }
   })
 
-  // This only gets a q that nothing above has taken.
-  if ui.is_pressed(:char('q')) { ui.quit() }
+  // This only gets a q that doesn't answer a question.
+  if ui.is_pressed(:char('q')) {
+    if app.scene.is_mid_match() { app.question = :quit } else { ui.quit() }
+  }
+}
+
+// Only the question about quitting can be answered here.
+fn show_small_window(edit app: App, columns: Size, rows: Size) {
+  if app.question is some(:quit) {
+    show_centered(pages.asking_to_quit(columns, rows))
+    take_answer(edit app, :quit)
+  } else {
+    ui.text("Make the window at least {yard.width} by {yard.height}, or press q to quit.")
+  }
 }
 
 fn show_centered(screen: Frame) {
@@ -61,8 +70,7 @@ fn show_centered(screen: Frame) {
 fn is_confirmed() -> Bool { ui.is_pressed(:enter) or ui.is_pressed(:char(' ')) }
 
 // The contest isn't drawn behind the question, so the rival's timer doesn't run.
-fn show_question(edit app: App, question: Question) {
-  show_centered(pages.asking(question, app.scene.is_mid_match()))
+fn take_answer(edit app: App, question: Question) {
   ui.intercept_keys(event => {
     match event {
       :key(:char('y'), :plain) if question is :quit => ui.quit()

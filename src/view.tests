@@ -549,14 +549,19 @@ test "q quits at once outside a match" {
   expect player.session.has_quit()
 }
 
-test "q quits a match at once in a window that's too small, even after asking" {
+test "q's question stays open when the window is narrowed, and can be answered there" {
   var player = match_at(1, :repair)
-  _ = player.press(each("", "q"))
-  player.session.resize(each((79, 24), (1, 1)))
-  _ = player.press("y")
-  expect not player.session.has_quit()
+  before = player.look()
   _ = player.press("q")
-  expect player.session.has_quit()
+  (columns, rows) = each((79, 24), (1, 1))
+  _ = player.resize(columns, rows)
+  if each(true, false) {
+    _ = player.press("y")
+    expect player.session.has_quit()
+  } else {
+    _ = player.press(each("q", "\r", "s"))
+    expect not player.session.has_quit() and player.resize(80, 24) == before
+  }
 }
 
 const give_up_question = "Give up the contest?"
@@ -958,4 +963,20 @@ test "whatever the window's size, only q and then y end a match before its resul
       _ = player.press(if player.app.scene.next() is none { "\r" } else { "n" })
     }
   }
+}
+
+test "a small window shows as much of q's question as fits" {
+  var player = match_at(1, :repair)
+  whole = "Quit the match? Nothing is saved. y quits. Any other key goes back."
+  (columns, rows, shown) = each(
+    (79, 1, whole),
+    (30, 5, whole),
+    (16, 2, "Quit the match? Nothing is"),
+    (15, 1, question),
+    (4, 3, "Quit the matc"),
+    (1, 1, "Q"),
+  )
+
+  _ = player.resize(columns, rows)
+  expect player.press("q").words().list().join(" ") == shown
 }
