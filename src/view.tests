@@ -980,3 +980,61 @@ test "a small window shows as much of q's question as fits" {
   _ = player.resize(columns, rows)
   expect player.press("q").words().list().join(" ") == shown
 }
+
+// Lays the plank that's already picked at each of these berths, and waits for each answer.
+fn Player.lay_at(edit self, berths: Str) -> Text {
+  for letter in berths.bytes {
+    berth = Int(letter - 'a')
+    _ = @press("hhhhkk{"l".repeat(berth % 5)}{"j".repeat(berth / 5)}\r")
+    _ = @wait()
+  }
+
+  @look()
+}
+
+test "the rival's last move has its line and its mark, all through the hearing" {
+  var player = Player { app: App.new(5) }
+  _ = player.press("1")
+  var screen = player.lay_at("gjeaikhbldmmmm")
+  expect screen.contains("Dame Oakum: ") and not screen.contains("Bosun Tenon")
+  for _ in 0..4 {
+    expect screen.contains("Your rival fitted original blue L at berth l.")
+    half = Screen(player.frame()).under(:rebuild)
+    expect half.near(11, -1, -1, 1) == "◤" and half.near(11, 5, 1, 1) == "◢"
+    screen = player.press("\r")
+  }
+
+  expect player.has_pennant(:rebuild) and screen.contains("Your rival wins, 3 to 0.")
+}
+
+test "a hearing shows no move after I give up or move last, and nor does the final hearing" {
+  var player = Player { app: App.new(5) }
+  match each("give up", "move last", "match") {
+    "give up" => {
+      _ = player.press("1\r")
+      expect player.wait().contains("◤")
+      _ = player.press("gy")
+    }
+    "move last" => {
+      _ = player.press("2")
+      for _ in 0..14 {
+        _ = player.wait()
+        _ = player.press("\r")
+      }
+    }
+    else => {
+      _ = player.press("\t\tm2")
+      for _ in 0..2 {
+        _ = player.play_leg(0)
+        _ = player.press("n")
+      }
+    }
+  }
+
+  for _ in 0..4 {
+    screen = player.look()
+    expect screen.contains("hearing") and not screen.contains("◤")
+    expect ["fitted", "replaced", "salvaged"].all(verb => not screen.contains(verb))
+    _ = player.press("\r")
+  }
+}
