@@ -246,3 +246,48 @@ test "whenever I give up, each judge still goes by their own test, and the rival
   // I've given up while ahead, level and behind.
   expect standings.keys().sorted() == [-1, 0, 1]
 }
+
+// Expects the screen to have this line about a move and these corners, and no others.
+fn expect_move(shown: Screen, line: Text?, dock: Dock, berth: ship.Berth?) {
+  verbs = ["fitted", "replaced", "salvaged"]
+  lines = shown.lines.filter(text => verbs.any(verb => text.contains(verb)))
+  expect lines.size <= 1 and lines.first().map(text => "{text.trim()}") == line
+  for (corner, across, down) in [("◤", -1, -1), ("◥", 5, -1), ("◣", -1, 1), ("◢", 5, 1)] {
+    expect shown.lines.join("").count(corner) == if berth is none { 0 } else { 1 }
+    if berth is some(marked) {
+      expect shown.under(dock).near(marked, across, down, 1) == corner
+    }
+  }
+}
+
+test "however a contest ends, its hearing shows the last move just if the rival ended it" {
+  set_time_limit(120s)
+  first = Scorecard { repaired: [6, 3, 10], rebuilt: [7, 6, 8] }
+  (player, stage) = (each(Dock.all), each(Stage.single, :first_leg, :second_leg(first)))
+  (turns, rivals_dock) = (each(0, 1, 2, 26, 27, 28), player.other())
+  for seed in 0..12 {
+    var bout = bout_after(turns, u64(seed), player, stage), line: Text? = none
+    var berth: ship.Berth? = none
+    if turns < 28 {
+      bout.give_up()
+    } else if player is :repair {
+      // The berth is the one that changed.
+      before = bout_after(27, u64(seed), player, stage).game.hull(rivals_dock)
+      for at, held in bout.game.hull(rivals_dock) {
+        if held != before[at] { berth = at }
+      }
+
+      place = berth.map(at => " at berth {"abcdefghijklmno"[at..at + 1]}") else ""
+      line = "Your rival {words.deed_text(bout.history[27].deed, is_done: true)}{place}."
+    }
+
+    // Nothing else is hidden.
+    for heard in 0..4 {
+      shown = Screen(screen(bout))
+      expect_move(shown, line, rivals_dock, berth)
+      expect_ships(shown, bout, Judge.all.get(heard))
+      for speaker in Speaker.all.first_items(heard + 1) { expect_speech(shown, bout, speaker) }
+      bout.hear_next()
+    }
+  }
+}
