@@ -40,7 +40,8 @@ None.
 - The rival's move waits until the keys that I've already pressed have been dealt with. A held key
   doesn't delay it, but an unbroken stream of about a thousand a second does.
 - The plank that the rival has just laid is marked until I move, and its line names the berth. A
-  refused move leaves the mark, and a hearing has none.
+  refused move leaves the mark. A hearing has a mark or a line only if the rival's move ended that
+  contest or leg, so never after I give up, and the final hearing has neither.
 - The choice between a single contest and a match lasts until I change it or quit.
 - Both legs of a match open with the same ship, rot and mill. After that the mill and the rot are
   drawn afresh, and only the counts carry over. The same seed and moves give the same match.

@@ -32,7 +32,8 @@ Each votes for the higher count, or abstains if they're level, and the most vote
 shows how a move would change the counts before you make it. q quits, and nothing is saved.
 
 The plank that the rival has just laid has ◤ ◥ ◣ ◢ at its corners until you move, and the rival's
-line names the berth. Berths run from a to o, along each row from the top left.
+line names the berth. Berths run from a to o, along each row from the top left. If the rival's move
+ends a contest or a leg, its line and its mark stay all through that hearing.
 
 A key that you press while the screen says that the rival is thinking counts as pressed on its turn,
 however long it thinks. So Enter, Space and s do nothing, and g asks before its move is made. Once

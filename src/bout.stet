@@ -132,6 +132,12 @@ pub fn Bout.rivals_berth(self) -> Berth? {
   if turn.dock != @player and turn.move is :lay(_, berth) { berth } else { none }
 }
 
+// Returns the rival's move if that's what ended the contest.
+pub fn Bout.rivals_closing_turn(self) -> Turn? {
+  turn = try @history.last()
+  if @game.is_over() and turn.dock != @player { turn } else { none }
+}
+
 // Steps through the planks in reach, and goes around at either end.
 pub fn Bout.choose_next(edit self, step: Int) {
   planks = @game.planks_in_reach(@player)

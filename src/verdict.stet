@@ -8,6 +8,7 @@ import ./totals { Stage }
 import ./words
 import ./yard
 
+const last_move_row = 11
 const speeches_row = 12
 const speech_rows = 3
 
@@ -142,8 +143,19 @@ pub fn screen(bout: Bout) -> Frame {
   (exhibit, winner) = (bout.game.exhibit(), bout.winner())
   var frame = Frame.new((yard.width, yard.height))
   yard.draw_title(edit frame, "{words.leg_prefix(bout.stage)}The hearing")
+
+  closing = bout.rivals_closing_turn()
   for dock in Dock.all {
-    yard.draw_dock(edit frame, dock, bout.player, vessel(exhibit, dock, bout.hearing, winner))
+    var drawn = vessel(exhibit, dock, bout.hearing, winner)
+    if closing is some(turn) and turn.dock == dock and turn.move is :lay(_, berth) {
+      picture.mark_just_laid(edit drawn, berth)
+    }
+
+    yard.draw_dock(edit frame, dock, bout.player, drawn)
+  }
+
+  if closing is some(turn) {
+    frame.put_row(1, last_move_row, [yard.news(turn, bout.player)])
   }
 
   for judge in Judge.all {

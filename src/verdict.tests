@@ -291,3 +291,10 @@ test "however a contest ends, its hearing shows the last move just if the rival 
     }
   }
 }
+
+test "if the rival's last move is a salvage, the hearing has its line and no mark" {
+  bout = bout_after(28, 249, :repair)
+  deed = words.deed_text(bout.history[27].deed, is_done: true)
+  expect deed.starts_with("salvaged")
+  expect_move(Screen(screen(bout)), "Your rival {deed}.", :rebuild, none)
+}

@@ -147,7 +147,7 @@ fn draw_scores(edit frame: Frame, bout: Bout) {
   }
 }
 
-fn news(turn: Turn, player: Dock) -> Run {
+pub fn news(turn: Turn, player: Dock) -> Run {
   deed = words.deed_text(turn.deed, is_done: true)
   if turn.dock == player { return Run { text: "You {deed}.", style: muted } }
 
