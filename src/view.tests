@@ -1038,3 +1038,35 @@ test "a hearing shows no move after I give up or move last, and nor does the fin
     _ = player.press("\r")
   }
 }
+
+fn Player.result_lines(edit self) -> List<Text> {
+  _ = @press("\r\r\r")
+  Screen(@frame()).lines[21..23].map(line => "{line.trim()}")
+}
+
+test "if I give up a leg while behind in the match, its votes aren't given as the match's" {
+  set_time_limit(120s)
+  var player = Player { app: App.new(5) }
+  _ = player.press("m2")
+  for _ in 0..14 {
+    _ = player.wait()
+    _ = player.press("\r")
+  }
+
+  _ = player.press("\r\r\rn")
+  expect player.lay_at("gjlheca").contains("Your rival leads, 1 to 0.")
+  _ = player.press("gy")
+  expect player.result_lines() == [
+    "You gave up in round 8, with this leg's votes 3 to 0 for you.",
+    "Your rival wins the match. The old name goes to the rebuilt ship.",
+  ]
+}
+
+test "if I give up a match before the rival has moved, the votes are given as the leg's" {
+  var player = Player { app: App.new(5) }
+  _ = player.press("m2gy")
+  expect player.result_lines() == [
+    "You gave up in round 1, with this leg's votes 3 to 0 for your rival.",
+    "Your rival wins the match. The old name goes to the repaired ship.",
+  ]
+}
