@@ -1,5 +1,5 @@
 import random
-import ./helpers { all_red, hull_of }
+import ./helpers { MidContest, all_red, hull_of }
 import ./reader { Screen, berth_text, name_of }
 import ./rival
 import ./section
@@ -297,4 +297,23 @@ test "if the rival's last move is a salvage, the hearing has its line and no mar
   deed = words.deed_text(bout.history[27].deed, is_done: true)
   expect deed.starts_with("salvaged")
   expect_move(Screen(screen(bout)), "Your rival {deed}.", :rebuild, none)
+}
+
+test "however a leg ends, the line that gives its votes says that they're the leg's" (
+  seed: u64,
+  player: Dock,
+  stage: Stage,
+  given_up_at: MidContest?,
+) {
+  var bout = bout_after(given_up_at else 28, seed, player, stage)
+  if given_up_at is not none { bout.give_up() }
+  for _ in Judge.all { bout.hear_next() }
+
+  votes = words.vote_count(bout.game.exhibit().votes())
+  [line] = Screen(screen(bout)).lines.filter(text => text.contains(votes)) else {
+    panic("one line gives the votes")
+  }
+
+  expect line.lower_ascii().contains("this leg") == (stage is not :single)
+  expect not line.contains("match")
 }
