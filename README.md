@@ -61,6 +61,7 @@ the final hearing each judge votes for the higher total, or abstains. Most votes
 equal votes draw it. Who won a leg counts for nothing, and the journeyman and the master know it.
 
 Giving up in either leg gives up the whole match. That leg has its hearing, and nothing follows it.
+Its result gives that leg's own votes, and then says that the rival wins the match.
 
 Until a match's result, q asks first, even in a window that's too small to play in. y quits, and any
 other key goes back.

@@ -74,15 +74,25 @@ fn result_text(votes: Tally, player: Dock, stage: Stage = :single) -> Text {
 }
 
 // The judges still go by their own tests, so their votes may not be for the winner.
-fn forfeit_text(votes: Tally, player: Dock, stage: Stage, round: Int) -> Text {
+fn forfeit_text(votes: Tally, player: Dock, round: Int) -> Text {
   count = words.vote_count(votes)
   how = match votes.leader() {
     some(leader) => if leader == player { "despite {count} for you" } else { count }
     none => "despite a {count} tie"
   }
 
-  what = if stage is :single { "" } else { " the match" }
-  "You gave up in round {round}. Your rival wins{what}, {how}."
+  "You gave up in round {round}. Your rival wins, {how}."
+}
+
+// The votes go by one leg's counts, so they're kept apart from who wins the match.
+fn leg_forfeit_text(votes: Tally, player: Dock, round: Int) -> Text {
+  count = words.vote_count(votes)
+  how = match votes.leader() {
+    some(leader) => "{count} for {if leader == player { "you" } else { "your rival" }}"
+    none => "tied, {count}"
+  }
+
+  "You gave up in round {round}, with this leg's votes {how}."
 }
 
 fn old_name_text(winner: Dock) -> Text { "The old name goes to {words.ship_title(winner)}." }
@@ -136,7 +146,9 @@ fn result_lines(bout: Bout) -> List<Text> {
   if not bout.has_given_up { return [result_text(votes, bout.player, bout.stage)] }
 
   winner = bout.winner() else panic("a contest that's given up has a winner")
-  [forfeit_text(votes, bout.player, bout.stage, bout.game.round()), old_name_text(winner)]
+  (round, old_name) = (bout.game.round(), old_name_text(winner))
+  if bout.stage is :single { return [forfeit_text(votes, bout.player, round), old_name] }
+  [leg_forfeit_text(votes, bout.player, round), "Your rival wins the match. {old_name}"]
 }
 
 pub fn screen(bout: Bout) -> Frame {

@@ -55,9 +55,17 @@ test "after I give up, the result says whom the votes were for, and it fits" {
   (repair, rebuild, how) =
     each((1, 2, "2 to 1"), (3, 0, "despite 3 to 0 for you"), (1, 1, "despite a 1 to 1 tie"))
 
-  (stage, what) = each((Stage.single, "wins"), (Stage.first_leg, "wins the match"))
-  text = forfeit_text(Tally { repair, rebuild }, :repair, stage, 14)
-  expect text == "You gave up in round 14. Your rival {what}, {how}."
+  text = forfeit_text(Tally { repair, rebuild }, :repair, 14)
+  expect text == "You gave up in round 14. Your rival wins, {how}."
+  expect text.size <= yard.width - 4
+}
+
+test "after I give up a leg, the result says whom that leg's votes were for, and it fits" {
+  (repair, rebuild, how) =
+    each((1, 2, "2 to 1 for your rival"), (3, 0, "3 to 0 for you"), (1, 1, "tied, 1 to 1"))
+
+  text = leg_forfeit_text(Tally { repair, rebuild }, :repair, 14)
+  expect text == "You gave up in round 14, with this leg's votes {how}."
   expect text.size <= yard.width - 4
 }
 
@@ -199,17 +207,23 @@ fn expect_forfeit(shown: Screen, bout: Bout, round: Int) -> Int {
   })
 
   (mine, rivals) = (leads.count(lead => lead > 0), leads.count(lead => lead < 0))
-  votes = match (mine - rivals).sign() {
-    1 => "despite {mine} to {rivals} for you"
-    -1 => "{rivals} to {mine}"
-    else => "despite a {mine} to {rivals} tie"
+  (votes, legs_votes) = match (mine - rivals).sign() {
+    1 => ("despite {mine} to {rivals} for you", "{mine} to {rivals} for you")
+    -1 => ("{rivals} to {mine}", "{rivals} to {mine} for your rival")
+    else => ("despite a {mine} to {rivals} tie", "tied, {mine} to {rivals}")
   }
 
-  wins = if bout.stage is :single { "wins" } else { "wins the match" }
   rivals_ship = if bout.player is :repair { "rebuilt" } else { "repaired" }
+  old_name = "The old name goes to the {rivals_ship} ship."
+  (first, second) = (shown.lines[21].trim(), shown.lines[22].trim())
+  if bout.stage is :single {
+    expect first == "You gave up in round {round}. Your rival wins, {votes}." and second == old_name
+  } else {
+    expect first == "You gave up in round {round}, with this leg's votes {legs_votes}."
+    expect second == "Your rival wins the match. {old_name}"
+  }
+
   next = if bout.stage is :single { "new contest" } else { "title screen" }
-  expect shown.lines[21].trim() == "You gave up in round {round}. Your rival {wins}, {votes}."
-  expect shown.lines[22].trim() == "The old name goes to the {rivals_ship} ship."
   expect shown.lines[23].trim() == "n {next}  q quit"
   for dock in Dock.all {
     expect shown.under(dock).lines[1].contains("THE REAL SHIP") == (dock != bout.player)

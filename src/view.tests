@@ -728,7 +728,8 @@ test "giving up the first leg gives up the match, and q asks until the result" {
   expect listening.session.has_quit()
 
   result = player.hear_findings("the repaired ship", [(14, 0), (14, 0), (15, 0)])
-  expect result.contains("You gave up in round 1. Your rival wins the match, 3 to 0.")
+  expect result.contains("You gave up in round 1, with this leg's votes 3 to 0 for your rival.")
+  expect result.contains("Your rival wins the match.")
   expect player.press("n").contains("[match]")
   expect player.press("2").contains("First leg · Round 1 of 14")
 }
@@ -767,7 +768,8 @@ test "giving up the second leg ends the match with no final hearing" {
   expect player.press("y").contains("Second leg · The hearing")
   player.expect_to_be_asked()
   result = player.hear_findings("the repaired ship", [(15, 0); 3])
-  expect result.contains("You gave up in round 1. Your rival wins the match, 3 to 0.")
+  expect result.contains("You gave up in round 1, with this leg's votes 3 to 0 for your rival.")
+  expect result.contains("Your rival wins the match.")
 
   if each(true, false) {
     _ = player.press("q")

@@ -54,7 +54,8 @@ fn give_up_match(terminal: net.Conn, edit screen: tui.Pane) {
 
   wait_for(terminal, edit screen, "Give up the whole match?")
   terminal.add("y\r\r\r".bytes)
-  wait_for(terminal, edit screen, "You gave up in round 14. Your rival wins the match")
+  wait_for(terminal, edit screen, "You gave up in round 14, with this leg's votes ")
+  wait_for(terminal, edit screen, "Your rival wins the match.")
 }
 
 fn start(command: exec.Command) -> exec.Child {
