@@ -1072,3 +1072,24 @@ test "if I give up a match before the rival has moved, the votes are given as th
     "Your rival wins the match. The old name goes to the repaired ship.",
   ]
 }
+
+test "a line feed lays a plank, closes the rules and goes on at a hearing" {
+  var player = Player { app: App.new(5) }
+  opening = player.press("1")
+  expect player.press("?") != opening and player.press("\n") == opening
+  expect player.press("\n").contains("You replaced original white J with new white 1.")
+  expect not player.press("gy").contains("Bosun Tenon: ")
+  expect player.press("\n").contains("Bosun Tenon: ")
+}
+
+test "a carriage return and a line feed together bring on just one judge" {
+  var player = Player { app: App.new(5) }
+  screen = player.press("1gy\r\n")
+  expect screen.contains("Bosun Tenon: ") and not screen.contains("Dr. Plumb: ")
+}
+
+test "a carriage return and a line feed together go back from a question, and lay nothing" {
+  var player = Player { app: App.new(5) }
+  before = player.press("m1")
+  expect player.press(each("q", "g")) != before and player.press("\r\n") == before
+}
