@@ -1093,3 +1093,28 @@ test "a carriage return and a line feed together go back from a question, and la
   before = player.press("m1")
   expect player.press(each("q", "g")) != before and player.press("\r\n") == before
 }
+
+test "a match looks the same on every screen, however each Enter arrives" (seed: u64, dock: Dock) {
+  set_time_limit(120s)
+  var usual = match_at(seed, dock), other = copy usual, rng = random.new(seed)
+  enters = ["\r", "\n", "\r\n"]
+  while usual.app.scene.is_mid_match() {
+    // Each press is one Enter, or two together, which may follow a key that opens another screen.
+    key = ["", "", "", "n", "?", "q", "g"][rng.below(7)]
+    (count, enter) = (1 + rng.below(2), enters[rng.below(enters.size)])
+    expect other.press(key + enter.repeat(count)) == usual.press(key + "\r".repeat(count))
+
+    // Skip a few turns, so that the match gets to its end.
+    moves_seed = rng.next()
+    usual.skip_turns(moves_seed)
+    other.skip_turns(moves_seed)
+  }
+}
+
+fn Player.skip_turns(edit self, moves_seed: u64) {
+  @session.advance(100ms)
+  if edit @app.scene is :contest(current) {
+    var rng = random.new(moves_seed)
+    play_until(edit current, min(current.game.turns_taken + 5, 28), edit rng)
+  }
+}
