@@ -42,6 +42,8 @@ None.
 - The plank that the rival has just laid is marked until I move, and its line names the berth. A
   refused move leaves the mark. A hearing has a mark or a line only if the rival's move ended that
   contest or leg, so never after I give up, and the final hearing has neither.
+- A line feed, which is also Ctrl-J, works wherever Enter does. One that comes within 5 ms of a
+  carriage return, with no key between, is part of that Enter.
 - The choice between a single contest and a match lasts until I change it or quit.
 - Both legs of a match open with the same ship, rot and mill. After that the mill and the rot are
   drawn afresh, and only the counts carry over. The same seed and moves give the same match.

@@ -14,6 +14,8 @@ pub type App {
   pub rules_page: RulesPage? = none,
   // This is none unless the player is being asked something.
   pub question: Question? = none,
+  // When the last key came, if it was a carriage return.
+  pub last_return: Duration? = none,
   pub is_match_chosen: Bool = false,
   pub readonly skill: Skill = :journeyman,
   seeds: Rng,

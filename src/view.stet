@@ -11,6 +11,9 @@ import ./yard
 // Long enough to see your own move before the rival's.
 const rival_pause = 600ms
 
+// Bytes that come this close together are from one press of a key.
+const same_press = 5ms
+
 // A timer this short fires once the screen has been drawn, and before any later key.
 const next_frame = 1us
 
@@ -27,6 +30,7 @@ const directions = [
 ]
 
 pub fn show(edit app: App) {
+  drop_line_feed_after_return(edit app)
   ui.with_size((columns, rows) => {
     if columns < yard.width or rows < yard.height {
       show_small_window(edit app, columns, rows)
@@ -67,7 +71,19 @@ fn show_centered(screen: Frame) {
   })
 }
 
-fn is_confirmed() -> Bool { ui.is_pressed(:enter) or ui.is_pressed(:char(' ')) }
+// Enter may arrive as a carriage return, as a line feed, which reads as Ctrl-J, or as both.
+fn is_confirmed() -> Bool {
+  ui.is_pressed(:enter) or ui.is_pressed(:char('j'), mods: :ctrl) or ui.is_pressed(:char(' '))
+}
+
+fn drop_line_feed_after_return(edit app: App) {
+  now = ui.elapsed()
+  ui.intercept_keys(event => {
+    follows_return = app.last_return is some(then) and now - then < same_press
+    app.last_return = if event is :key(:enter, _) { now } else { none }
+    follows_return and event is :key(:char('j'), :ctrl)
+  })
+}
 
 // The contest isn't drawn behind the question, so the rival's timer doesn't run.
 fn take_answer(edit app: App, question: Question) {

@@ -815,7 +815,7 @@ fn just_before_masters_move() -> Player {
 
 test "Enter, Space and s do nothing just before the rival's move is shown, and act just after" {
   var player = just_before_masters_move()
-  _ = player.press(each("\r", " ", "s"))
+  _ = player.press(each("\r", "\n", "\r\n", " ", "s"))
   screen = player.wait()
   expect screen.contains("Round 1 of 14") and screen.contains("Enter to fit new white 1.")
   expect screen.contains("Your rival replaced original blue M with new blue 2 at berth m.")
@@ -1117,4 +1117,19 @@ fn Player.skip_turns(edit self, moves_seed: u64) {
     var rng = random.new(moves_seed)
     play_until(edit current, min(current.game.turns_taken + 5, 28), edit rng)
   }
+}
+
+test "a line feed is an Enter of its own unless it comes with a carriage return" {
+  var player = Player { app: App.new(5) }
+  (first, gap, second, judges) = each(
+    ("\r", 1ms, "\n", 2),
+    ("\r", 30ms, "\n", 3),
+    ("\rh", 0ms, "\n", 3),
+    ("\r\n", 0ms, "\n", 3),
+    ("\n", 0ms, "\r", 3),
+  )
+
+  _ = player.press("1gy{first}")
+  player.session.advance(gap)
+  expect player.press(second).count("is the real one.") == judges
 }

@@ -39,7 +39,7 @@ fn play_match(terminal: net.Conn, edit screen: tui.Pane) {
   wait_for(terminal, edit screen, "Quit the match?")
   terminal.add("\rn".bytes)
   play_leg(terminal, edit screen, "Second leg", "MATCH TOTALS", sweep)
-  terminal.add("n\r\r\r".bytes)
+  terminal.add("n\n\r\n\n".bytes)
   wait_for(terminal, edit screen, "n title screen")
 }
 
