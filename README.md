@@ -111,6 +111,7 @@ other key goes back.
 
 **The rival**
 - It always finds a legal move, and makes just that one, in its own dock, by the same rules as you.
+- It makes the same move however early it decides on it, and deciding moves no plank.
 - So long as the plank that you've picked is still in your reach, the rival's move leaves it picked,
   and leaves your cursor where it was.
 - Its choice depends only on how the contest stands, which leg it is, the first leg's counts, its
@@ -129,6 +130,8 @@ libraries work as documented. Tests cover:
   hearings, in which every judge votes both ways and abstains, and of final hearings with random
   counts. That's the text alone. Of the colors, they check that no two paints share one, and that
   the planks and banners can be read on both a black and a white terminal.
+- **The rival's last move.** That a hearing has its line and its mark just when that move ended the
+  contest, and that they hide nothing.
 - **The rest of a match.** Going from leg to leg to the final hearing, that the second leg's mill
   and rot are drawn afresh, that the rival plays for the totals before its last move, and that q
   asks first in a window of any size.
