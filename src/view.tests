@@ -2,47 +2,13 @@ import random
 import ./eye { Theme, contrast, easy_to_read }
 import ./helpers { finish_at_random, play_at_random, play_until }
 import ./reader { Screen }
+import ./view_tests/player {
+  Player, after_first_repair, give_up_question, match_at, player_at, quit_question, thinking,
+  too_small,
+}
 import ./rival { Skill }
 import ./ship { Dock }
 import ./totals { Scorecard }
-
-// The program, with no terminal.
-type Player { app: App, session: ui.Session = ui.Session.new((80, 24)) }
-
-fn player_at(dock: Dock) -> Player {
-  var app = App.new(1)
-  app.scene = :contest(Bout.new(1, dock, :apprentice))
-  Player { app }
-}
-
-fn Player.bout(self) -> Bout {
-  :contest(bout) = @app.scene else panic("no contest is on")
-  bout
-}
-
-fn Player.frame(edit self) -> Frame {
-  @session.render((edit provider) => with ui.View = edit provider { show(edit @app) })
-}
-
-fn Player.look(edit self) -> Text { @frame().text() }
-
-fn Player.press(edit self, keys: Str) -> Text {
-  @session.send_keys(keys)
-  @look()
-}
-
-// Lets the rival's pause go by, and then any other timers, so that its turn is over.
-fn Player.wait(edit self) -> Text {
-  _ = @look()
-  @session.advance(rival_pause)
-  var screen = @look()
-  while @session.next_timeout() is some(delay) {
-    @session.advance(delay)
-    screen = @look()
-  }
-
-  screen
-}
 
 test "the first screen shows the old ship, its rot, and what Enter would do" {
   var player = player_at(:repair)
@@ -109,7 +75,7 @@ test "Tab and Shift-Tab reach every plank at the mill and on the rack, and Enter
 }
 
 test "the rival's plank is marked until I move, and its berth is named" {
-  var player = Player { app: App.new(5) }
+  var player = Player(seed: 5)
   expect player.press("1\r").contains("You replaced original white J with new white 1.")
   expect player.wait().contains("Your rival fitted new gold 3 at berth j.")
   for keys in ["", "h", "\t"] {
@@ -195,19 +161,6 @@ test "Tab turns to the rules of a match and back, and leaves the contest alone" 
   expect player.press("\t\r") == before and player.press("?") == rules
 }
 
-// Plays to the end, always laying the first plank in the first berth that will take it.
-fn Player.finish(edit self) -> Text {
-  while not @bout().game.is_over() {
-    if edit @app.scene is :contest(current) and current.is_players_turn() {
-      current.try_move(current.game.legal_moves()[0])
-    }
-
-    _ = @wait()
-  }
-
-  @look()
-}
-
 test "after the last turn the judges speak one by one, and then the result is announced" {
   var player = player_at(each(Dock.all))
   var screen = player.finish()
@@ -221,7 +174,7 @@ test "after the last turn the judges speak one by one, and then the result is an
 }
 
 test "the title screen chooses the dock and the rival" {
-  var player = Player { app: App.new(1) }
+  var player = Player(seed: 1)
   expect player.look().contains("[journeyman]") and player.press("\t").contains("[master]")
   expect player.press("\t").contains("[apprentice]")
   (key, title) = each(("1", "REPAIR DOCK (you)"), ("2", "REBUILDING DOCK (you)"))
@@ -229,7 +182,7 @@ test "the title screen chooses the dock and the rival" {
 }
 
 test "the rival that's shown on the title screen is the one that plays" {
-  var player = Player { app: App.new(1) }
+  var player = Player(seed: 1)
   (keys, skill) = each(("1", Skill.journeyman), ("\t1", Skill.master))
   _ = player.press(keys)
   expect player.bout().skill == skill
@@ -244,7 +197,7 @@ test "the contest waits while the rules are read" {
 }
 
 test "n starts a contest with another ship, but only after the result" {
-  var player = Player { app: App.new(1) }
+  var player = Player(seed: 1)
   _ = player.press("\t\t1n")
   first = player.bout().game.pattern
   _ = player.finish()
@@ -254,7 +207,7 @@ test "n starts a contest with another ship, but only after the result" {
 
 test "no keys can break the screen" (seed: u64) {
   set_time_limit(120s)
-  var player = Player { app: App.new(seed) }, rng = random.new(seed)
+  var player = Player(seed), rng = random.new(seed)
   _ = player.press("\t\t")
   keys = ["\r", "\r", "\r", "\t", "\x1b[Z", "s", "h", "j", "k", "l", "?", "1", "2", "n"]
   for _ in 0..40 {
@@ -277,7 +230,7 @@ fn Player.expect_legible(edit self) {
 
 test "every screen can be read on a dark terminal and on a light one" (seed: u64, dock: Dock) {
   set_time_limit(120s)
-  var player = Player { app: App.new(seed) }, rng = random.new(seed)
+  var player = Player(seed), rng = random.new(seed)
   for keys in ["\t\t", "?", "?", if dock is :repair { "1" } else { "2" }] {
     _ = player.press(keys)
     player.expect_legible()
@@ -296,19 +249,12 @@ test "every screen can be read on a dark terminal and on a light one" (seed: u64
 }
 
 test "m switches between a single contest and a match" {
-  var player = Player { app: App.new(1) }
+  var player = Player(seed: 1)
   expect player.look().contains("[single contest] match")
   expect player.press("m").contains("single contest [match]")
   expect player.press("m").contains("[single contest] match")
   expect not player.press("1").contains("leg") and player.bout().stage is :single
   expect not player.press("m").contains("leg") and not player.app.is_match_chosen
-}
-
-// Starts a match against the apprentice.
-fn match_at(seed: u64, first_dock: Dock) -> Player {
-  var player = Player { app: App.new(seed) }
-  _ = player.press("\t\tm{Int(first_dock) + 1}")
-  player
 }
 
 test "after the first leg's result, only n goes on, to the same ship from the other dock" {
@@ -350,20 +296,6 @@ test "the second leg has its own hearing, and then the judges give their totals 
 
   expect screen.contains("Your rival wins the match") and player.press("\r ") == screen
   expect player.press("n").contains("[match]")
-}
-
-// Plays a leg as an apprentice would, and returns its result. Each `thought` gives other moves.
-fn Player.play_leg(edit self, thought: Int) -> Text {
-  var rng = random.new(thought)
-  while not @bout().game.is_over() {
-    if edit @app.scene is :contest(current) and current.is_players_turn() {
-      current.try_move(rival.choose(current.game, :apprentice, :single, edit rng))
-    }
-
-    _ = @wait()
-  }
-
-  @press("\r\r\r")
 }
 
 // Each judge's row in the yard: both counts for this leg, and then my total and the rival's.
@@ -437,7 +369,7 @@ test "a win and a draw can lose the match, and the next match carries nothing ov
 
 test "the same seed and moves give the same match, whatever other keys are pressed" {
   set_time_limit(120s)
-  var one = Player { app: App.new(3) }, other = Player { app: App.new(3) }
+  var one = Player(seed: 3), other = Player(seed: 3)
   expect one.press("m1") == other.press("mmm?\t\r1q\r")
   for _ in 0..2 {
     expect one.play_leg(0) == other.play_leg(0) and one.bout().history == other.bout().history
@@ -451,7 +383,7 @@ test "no keys can break a match" (seed: u64, first_dock: Dock) {
   keys = ["\r", "\r", " ", "\t", "s", "h", "j", "k", "l", "m", "n", "1", "q", "?\t?"]
   while player.app.scene.is_mid_match() {
     screen = player.press(keys[rng.below(keys.size)])
-    expect screen.contains("q quit") != screen.contains(question)
+    expect screen.contains("q quit") != screen.contains(quit_question)
     expect not player.session.has_quit()
     if screen.contains(thinking) { _ = player.wait() } else { player.session.advance(rival_pause) }
   }
@@ -460,7 +392,7 @@ test "no keys can break a match" (seed: u64, first_dock: Dock) {
 }
 
 test "every screen of a match can be read on a dark terminal and on a light one" {
-  var player = Player { app: App.new(1) }
+  var player = Player(seed: 1)
   for keys in ["\t\tm", "?\t", "?1q", "n"] {
     _ = player.press(keys)
     player.expect_legible()
@@ -475,14 +407,12 @@ test "every screen of a match can be read on a dark terminal and on a light one"
   }
 }
 
-const question = "Quit the match?"
-
 test "the rival waits while I'm asked whether to quit, and then moves" {
   var player = match_at(1, :rebuild)
   player.session.advance(rival_pause - 1ms)
-  expect player.press("q").contains(question)
+  expect player.press("q").contains(quit_question)
   player.session.advance(1h)
-  expect player.wait().contains(question) and player.bout().game.turns_taken == 0
+  expect player.wait().contains(quit_question) and player.bout().game.turns_taken == 0
   expect player.press("\r").contains("thinking")
   _ = player.wait()
   expect player.bout().game.turns_taken == 1 and not player.session.has_quit()
@@ -495,7 +425,7 @@ test "any key but y goes back from the question, and does nothing else" {
 
   key = each("s", "q", "\r", " ", "\t", "l", "\x1b[B", "?", "n", "Y", "\x1by", "\x1b", "\x1a", "é")
   if each(true, false) {
-    expect player.press("q").contains(question) and player.press(key) == before
+    expect player.press("q").contains(quit_question) and player.press(key) == before
   } else {
     expect player.press("q{key}") == before
   }
@@ -505,21 +435,16 @@ test "any key but y goes back from the question, and does nothing else" {
 
 test "pasted text doesn't answer the question" {
   var player = match_at(1, :repair)
-  expect player.press("q\x1b[200~y\x1b[201~").contains(question) and not player.session.has_quit()
+  expect player.press("q\x1b[200~y\x1b[201~").contains(quit_question)
+    and not player.session.has_quit()
 }
 
 test "q asks with the rules open too, and then goes back to them" {
   var player = match_at(1, :repair)
   rules = player.press("?")
-  expect player.press("q").contains(question) and player.press(each("\r", "?")) == rules
+  expect player.press("q").contains(quit_question) and player.press(each("\r", "?")) == rules
   _ = player.press("qy")
   expect player.session.has_quit()
-}
-
-fn Player.expect_to_be_asked(edit self) {
-  before = @look()
-  expect @press("q").contains(question) and @press("\r") == before
-  expect @press("qn") == before and not @session.has_quit()
 }
 
 test "q asks at every point in a match, until its final result" {
@@ -544,7 +469,7 @@ test "q asks at every point in a match, until its final result" {
 }
 
 test "q quits at once outside a match" {
-  var player = Player { app: App.new(1) }
+  var player = Player(seed: 1)
   _ = player.press(each("q", "mq", "m?q", "1q", "1?q", "mm2q"))
   expect player.session.has_quit()
 }
@@ -562,37 +487,6 @@ test "q's question stays open when the window is narrowed, and can be answered t
     _ = player.press(each("q", "\r", "s"))
     expect not player.session.has_quit() and player.resize(80, 24) == before
   }
-}
-
-const give_up_question = "Give up the contest?"
-
-// Starts in the rebuilding dock with --seed 5, and waits for the journeyman's first move.
-fn after_first_repair(keys: Str = "2") -> Player {
-  var player = Player { app: App.new(5) }
-  _ = player.press(keys)
-  _ = player.wait()
-  player
-}
-
-// Expects the judges to find for one ship in turn, each with the two counts that are given for
-// them. Returns the screen with the result.
-fn Player.hear_findings(edit self, ship: Str, counts: [(Int, Int); 3]) -> Text {
-  for heard, name in ["Dame Oakum", "Bosun Tenon", "Dr. Plumb"] {
-    screen = @look()
-    expect screen.count("is the real one.") == heard + 1 and not screen.contains("wins")
-
-    shown = Screen(@frame())
-    (_, row) = shown.find("{name}: {ship} is the real one.")
-    reason = shown.lines[row + 1..row + 3].join(" ").replace(".", "")
-    expect reason.words().filter_map(word => word.to_int()) == [counts[heard].0, counts[heard].1]
-    _ = @press(if heard == 1 { " " } else { "\r" })
-  }
-
-  @look()
-}
-
-fn Player.has_pennant(edit self, dock: Dock) -> Bool {
-  Screen(@frame()).under(dock).lines[1].contains("THE REAL SHIP")
 }
 
 test "g and then y gives up, the judges speak, and n returns to the title" {
@@ -694,7 +588,7 @@ fn Player.expect_g_to_do_nothing(edit self) {
 }
 
 test "g does nothing on the title screen, in the rules or at any hearing" {
-  var player = Player { app: App.new(1) }
+  var player = Player(seed: 1)
   for keys in ["\t\t", "?", "?1?", "\t", "?gy", "\r", "\r", "\r", "n"] {
     _ = player.press(keys)
     player.expect_g_to_do_nothing()
@@ -737,7 +631,7 @@ test "giving up the first leg gives up the match, and q asks until the result" {
 // The seeds and moves in the next two tests were found by searching for the owner's counts.
 test "I give up late against the master, who is still chosen for a contest with a usual result" {
   set_time_limit(120s)
-  var player = Player { app: App.new(1079) }
+  var player = Player(seed: 1079)
   _ = player.press("\t1")
   planks = [15, 18, 16, 19, 22, 23, 21, 25, 26, 28, 29, 27]
   for turn, berth in [12, 10, 1, 10, 14, 14, 11, 6, 3, 2, 4, 8] {
@@ -781,7 +675,7 @@ test "giving up the second leg ends the match with no final hearing" {
 
 test "whatever keys are pressed, only g and y give up, and then no plank moves" (seed: u64) {
   set_time_limit(120s)
-  var player = Player { app: App.new(seed) }, rng = random.new(seed)
+  var player = Player(seed), rng = random.new(seed)
   _ = player.press("\t\t")
   keys = ["\r", "\r", "s", "l", "\t", "g", "g", "y", "??", "n", "m", "1", "2"]
   for _ in 0..100 {
@@ -798,12 +692,10 @@ test "whatever keys are pressed, only g and y give up, and then no plank moves" 
   }
 }
 
-const thinking = "Your rival is thinking…"
-
 // Starts in the rebuilding dock with --seed 5, against the master. Stops at the last screen that
 // says that it's thinking, when the time has come to draw the next.
 fn just_before_masters_move() -> Player {
-  var player = Player { app: App.new(5) }
+  var player = Player(seed: 5)
   _ = player.press("\t2")
   loop {
     player.session.advance(player.session.next_timeout() else panic("the master is to move"))
@@ -864,7 +756,7 @@ test "a key counts on the turn that the screen showed when it was pressed" (
   is_match: Bool,
 ) {
   set_time_limit(120s)
-  var player = Player { app: App.new(seed) }, rng = random.new(seed)
+  var player = Player(seed), rng = random.new(seed)
   var screen = player.press("\t\t{if is_match { "m" } else { "" }}{Int(dock) + 1}")
   keys = ["", "", "", "", "", "", "\r", " ", "s", "\r\r", "g", "\t", "h", "j", "k", "l"]
   while not screen.contains("The hearing") {
@@ -892,34 +784,27 @@ test "a key counts on the turn that the screen showed when it was pressed" (
   }
 }
 
-const too_small = "Make the window at least"
-
-fn Player.resize(edit self, columns: Int, rows: Int) -> Text {
-  @session.resize((columns, rows))
-  @look()
-}
-
 test "q asks in a window that's too small, and going back leaves the match as it was" {
-  var player = Player { app: App.new(5) }
+  var player = Player(seed: 5)
   before = player.press("m1")
   message = player.resize(79, 24)
-  expect message.contains(too_small) and player.press("q").contains(question)
+  expect message.contains(too_small) and player.press("q").contains(quit_question)
   expect player.press("s") == message and player.resize(80, 24) == before
 
   _ = player.resize(79, 24)
-  expect player.press("q").contains(question) and not player.session.has_quit()
+  expect player.press("q").contains(quit_question) and not player.session.has_quit()
   _ = player.press("y")
   expect player.session.has_quit()
 }
 
 test "if the window is narrowed while I'm asked whether I give up, only q and then y act" {
-  var player = Player { app: App.new(5) }
+  var player = Player(seed: 5)
   _ = player.press("m1g")
   _ = player.resize(30, 5)
   expect player.press("y").contains(too_small)
   expect not player.session.has_quit() and not player.bout().has_given_up
 
-  expect player.press("q").contains(question) and not player.session.has_quit()
+  expect player.press("q").contains(quit_question) and not player.session.has_quit()
   _ = player.press("y")
   expect player.session.has_quit() and not player.bout().has_given_up
 }
@@ -974,7 +859,7 @@ test "a small window shows as much of q's question as fits" {
     (79, 1, whole),
     (30, 5, whole),
     (16, 2, "Quit the match? Nothing is"),
-    (15, 1, question),
+    (15, 1, quit_question),
     (4, 3, "Quit the matc"),
     (1, 1, "Q"),
   )
@@ -983,19 +868,8 @@ test "a small window shows as much of q's question as fits" {
   expect player.press("q").words().list().join(" ") == shown
 }
 
-// Lays the plank that's already picked at each of these berths, and waits for each answer.
-fn Player.lay_at(edit self, berths: Str) -> Text {
-  for letter in berths.bytes {
-    berth = Int(letter - 'a')
-    _ = @press("hhhhkk{"l".repeat(berth % 5)}{"j".repeat(berth / 5)}\r")
-    _ = @wait()
-  }
-
-  @look()
-}
-
 test "the rival's last move has its line and its mark, all through the hearing" {
-  var player = Player { app: App.new(5) }
+  var player = Player(seed: 5)
   _ = player.press("1")
   var screen = player.lay_at("gjeaikhbldmmmm")
   expect screen.contains("Dame Oakum: ") and not screen.contains("Bosun Tenon")
@@ -1010,7 +884,7 @@ test "the rival's last move has its line and its mark, all through the hearing" 
 }
 
 test "a hearing shows no move after I give up or move last, and nor does the final hearing" {
-  var player = Player { app: App.new(5) }
+  var player = Player(seed: 5)
   match each("give up", "move last", "match") {
     "give up" => {
       _ = player.press("1\r")
@@ -1048,7 +922,7 @@ fn Player.result_lines(edit self) -> List<Text> {
 
 test "if I give up a leg while behind in the match, its votes aren't given as the match's" {
   set_time_limit(120s)
-  var player = Player { app: App.new(5) }
+  var player = Player(seed: 5)
   _ = player.press("m2")
   for _ in 0..14 {
     _ = player.wait()
@@ -1065,7 +939,7 @@ test "if I give up a leg while behind in the match, its votes aren't given as th
 }
 
 test "if I give up a match before the rival has moved, the votes are given as the leg's" {
-  var player = Player { app: App.new(5) }
+  var player = Player(seed: 5)
   _ = player.press("m2gy")
   expect player.result_lines() == [
     "You gave up in round 1, with this leg's votes 3 to 0 for your rival.",
@@ -1074,7 +948,7 @@ test "if I give up a match before the rival has moved, the votes are given as th
 }
 
 test "a line feed lays a plank, closes the rules and goes on at a hearing" {
-  var player = Player { app: App.new(5) }
+  var player = Player(seed: 5)
   opening = player.press("1")
   expect player.press("?") != opening and player.press("\n") == opening
   expect player.press("\n").contains("You replaced original white J with new white 1.")
@@ -1083,13 +957,13 @@ test "a line feed lays a plank, closes the rules and goes on at a hearing" {
 }
 
 test "a carriage return and a line feed together bring on just one judge" {
-  var player = Player { app: App.new(5) }
+  var player = Player(seed: 5)
   screen = player.press("1gy\r\n")
   expect screen.contains("Bosun Tenon: ") and not screen.contains("Dr. Plumb: ")
 }
 
 test "a carriage return and a line feed together go back from a question, and lay nothing" {
-  var player = Player { app: App.new(5) }
+  var player = Player(seed: 5)
   before = player.press("m1")
   expect player.press(each("q", "g")) != before and player.press("\r\n") == before
 }
@@ -1120,7 +994,7 @@ fn Player.skip_turns(edit self, moves_seed: u64) {
 }
 
 test "a line feed is an Enter of its own unless it comes with a carriage return" {
-  var player = Player { app: App.new(5) }
+  var player = Player(seed: 5)
   (first, gap, second, judges) = each(
     ("\r", 1ms, "\n", 2),
     ("\r", 30ms, "\n", 3),
