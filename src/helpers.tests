@@ -1,6 +1,7 @@
 import random { Rng }
 import ./bout { Bout }
 import ./game
+import ./rival
 import ./ship { Hull, Paint, Pattern, Plank }
 
 pub const all_red: Pattern = [Paint.red; ship.berth_count]
@@ -31,20 +32,31 @@ pub fn play_at_random(edit bout: Bout, edit rng: Rng) {
   }
 }
 
-// Plays a contest to its end, with the player moving at random.
-pub fn finish_at_random(edit bout: Bout, edit rng: Rng) {
-  play_until(edit bout, 2 * game.rounds, edit rng)
+// How a test chooses the player's moves. One who moves at random loses to every judge, and one who
+// plays as the apprentice does has a close contest.
+pub type Tactic = at_random | first_legal_move | as_apprentice
+
+pub fn Tactic.take_turn(self, edit bout: Bout, edit rng: Rng) {
+  match self {
+    :at_random => play_at_random(edit bout, edit rng)
+    :first_legal_move => bout.try_move(bout.game.legal_moves()[0])
+    :as_apprentice => bout.try_move(rival.choose(bout.game, :apprentice, :single, edit rng))
+  }
 }
 
 // How many turns have been taken in a contest that isn't over.
 pub type MidContest = Int where 0 <= it < 2 * game.rounds
 
-pub fn play_until(edit bout: Bout, turns_taken: Size, edit rng: Rng) {
+pub fn play_until(edit bout: Bout, turns_taken: Size, edit rng: Rng, tactic: Tactic = :at_random) {
   while bout.game.turns_taken < turns_taken {
     if bout.is_rivals_turn() {
       bout.take_rivals_turn()
     } else {
-      play_at_random(edit bout, edit rng)
+      tactic.take_turn(edit bout, edit rng)
     }
   }
+}
+
+pub fn finish_at_random(edit bout: Bout, edit rng: Rng) {
+  play_until(edit bout, 2 * game.rounds, edit rng)
 }

@@ -1,7 +1,6 @@
 import random
-import ./helpers { MidContest, all_red, hull_of }
+import ./helpers { MidContest, all_red, hull_of, play_until }
 import ./reader { Screen, berth_text, name_of }
-import ./rival
 import ./section
 import ./totals { Scorecard }
 
@@ -77,17 +76,10 @@ test "a judge's uncounted planks are grayed out, and the winner gets a pennant" 
   expect not vessel(exhibit, :rebuild, :announced, Dock.repair).text().contains("REAL")
 }
 
-// Both docks are run by apprentices, since a player who moves at random loses to every judge.
+// Both docks are run by apprentices, so that the judges vote both ways.
 fn bout_after(turns: Size, seed: u64, player: Dock, stage: Stage = :single) -> Bout {
   var bout = Bout.new(seed, player, :apprentice, stage), rng = random.stream(seed, 2)
-  while bout.game.turns_taken < turns {
-    if bout.is_rivals_turn() {
-      bout.take_rivals_turn()
-    } else {
-      bout.try_move(rival.choose(bout.game, :apprentice, :single, edit rng))
-    }
-  }
-
+  play_until(edit bout, turns, edit rng, :as_apprentice)
   bout
 }
 

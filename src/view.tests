@@ -136,11 +136,7 @@ test "a larger window has the whole yard in its middle" {
 
 test "the Enter that makes the last move doesn't skip the first judge" {
   var player = player_at(:rebuild)
-  for _ in 0..14 {
-    _ = player.wait()
-    _ = player.press("\r")
-  }
-
+  player.finish_by_enter()
   expect player.look().contains("Dame Oakum: ") and not player.look().contains("Bosun Tenon")
 }
 
@@ -893,10 +889,7 @@ test "a hearing shows no move after I give up or move last, and nor does the fin
     }
     "move last" => {
       _ = player.press("2")
-      for _ in 0..14 {
-        _ = player.wait()
-        _ = player.press("\r")
-      }
+      player.finish_by_enter()
     }
     else => {
       _ = player.press("\t\tm2")
@@ -924,11 +917,7 @@ test "if I give up a leg while behind in the match, its votes aren't given as th
   set_time_limit(120s)
   var player = Player(seed: 5)
   _ = player.press("m2")
-  for _ in 0..14 {
-    _ = player.wait()
-    _ = player.press("\r")
-  }
-
+  player.finish_by_enter()
   _ = player.press("\r\r\rn")
   expect player.lay_at("gjlheca").contains("Your rival leads, 1 to 0.")
   _ = player.press("gy")

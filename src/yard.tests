@@ -1,5 +1,5 @@
 import random
-import ./helpers { play_at_random }
+import ./helpers { play_until }
 import ./reader { Screen, berth_text, mark_of, name_of }
 import ./ship { Plank }
 import ./totals { Scorecard, Stage }
@@ -65,11 +65,7 @@ fn watch(seed: u64, player: Dock, stage: Stage, look: fn(Screen, Bout)) {
   var bout = Bout.new(seed, player, :apprentice, stage), rng = random.stream(seed, 2)
   while not bout.game.is_over() {
     look(Screen(screen(bout)), bout)
-    if bout.is_rivals_turn() {
-      bout.take_rivals_turn()
-    } else {
-      play_at_random(edit bout, edit rng)
-    }
+    play_until(edit bout, bout.game.turns_taken + 1, edit rng)
   }
 }
 

@@ -5,8 +5,8 @@ import extra/term_ui as ui
 import extra/tui { Frame }
 import ../app { App }
 import ../bout { Bout }
+import ../helpers { Tactic }
 import ../reader { Screen }
-import ../rival
 import ../ship { Dock }
 import ../view
 
@@ -95,11 +95,12 @@ pub fn Player.lay_at(edit self, berths: Str) -> Text {
   @look()
 }
 
-// Plays to the end, always laying the first plank in the first berth that will take it.
-pub fn Player.finish(edit self) -> Text {
+// Plays until the hearing opens, without keys. Each `moves_seed` gives other moves.
+pub fn Player.finish(edit self, tactic: Tactic = :first_legal_move, moves_seed: Int = 0) -> Text {
+  var rng = random.new(moves_seed)
   while not @bout().game.is_over() {
     if edit @app.scene is :contest(current) and current.is_players_turn() {
-      current.try_move(current.game.legal_moves()[0])
+      tactic.take_turn(edit current, edit rng)
     }
 
     _ = @wait()
@@ -108,18 +109,18 @@ pub fn Player.finish(edit self) -> Text {
   @look()
 }
 
-// Plays a leg as an apprentice would, and returns its result. Each `thought` gives other moves.
-pub fn Player.play_leg(edit self, thought: Int) -> Text {
-  var rng = random.new(thought)
-  while not @bout().game.is_over() {
-    if edit @app.scene is :contest(current) and current.is_players_turn() {
-      current.try_move(rival.choose(current.game, :apprentice, :single, edit rng))
-    }
-
-    _ = @wait()
-  }
-
+// Plays a leg as an apprentice would, hears the judges, and returns the screen with its result.
+pub fn Player.play_leg(edit self, moves_seed: Int) -> Text {
+  _ = @finish(:as_apprentice, moves_seed)
   @press("\r\r\r")
+}
+
+// Plays the rebuilding dock until the hearing opens, by pressing Enter on each of its 14 turns.
+pub fn Player.finish_by_enter(edit self) {
+  for _ in 0..14 {
+    _ = @wait()
+    _ = @press("\r")
+  }
 }
 
 // Expects the judges to find for one ship in turn, each with the two counts that are given for
