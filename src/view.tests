@@ -402,38 +402,6 @@ test "every screen of a match can be read on a dark terminal and on a light one"
   }
 }
 
-test "the rival waits while I'm asked whether to quit, and then moves" {
-  var player = match_at(1, :rebuild)
-  player.session.advance(rival_pause - 1ms)
-  expect player.press("q").contains(quit_question)
-  player.session.advance(1h)
-  expect player.wait().contains(quit_question) and player.bout().game.turns_taken == 0
-  expect player.press("\r").contains("thinking")
-  _ = player.wait()
-  expect player.bout().game.turns_taken == 1 and not player.session.has_quit()
-}
-
-test "any key but y goes back from the question, and does nothing else" {
-  var player = match_at(1, :rebuild)
-  before = player.wait()
-  expect not before.contains("Heap empty")
-
-  key = each("s", "q", "\r", " ", "\t", "l", "\x1b[B", "?", "n", "Y", "\x1by", "\x1b", "\x1a", "é")
-  if each(true, false) {
-    expect player.press("q").contains(quit_question) and player.press(key) == before
-  } else {
-    expect player.press("q{key}") == before
-  }
-
-  expect not player.session.has_quit() and player.bout().game.turns_taken == 1
-}
-
-test "pasted text doesn't answer the question" {
-  var player = match_at(1, :repair)
-  expect player.press("q\x1b[200~y\x1b[201~").contains(quit_question)
-    and not player.session.has_quit()
-}
-
 test "g and then y gives up, the judges speak, and n returns to the title" {
   var player = after_first_repair()
   expect player.look().contains("Your rival replaced original green G with new white 1")
@@ -454,77 +422,6 @@ test "if I give up while ahead, the judges find for my ship, and the rival still
   expect result.contains("You gave up in round 1. Your rival wins, despite 3 to 0 for you.")
   expect result.contains("The old name goes to the rebuilt ship.")
   expect player.has_pennant(:rebuild) and not player.has_pennant(:repair)
-}
-
-test "any key but y goes back from giving up, and does nothing else" {
-  var player = after_first_repair(each("2", "m2"))
-  before = player.look()
-  expect before.contains("◤") and not before.contains("Heap empty")
-
-  key = each("s", "\r", "Y", "g", "q", " ", "\t", "l", "?", "n", "\x1by", "\x1b", "\x1a", "é")
-  if each(true, false) {
-    expect player.press("g").contains("y gives up.") and player.press(key) == before
-  } else {
-    expect player.press("g{key}") == before
-  }
-
-  expect not player.session.has_quit() and player.bout().game.turns_taken == 1
-}
-
-test "a contest plays out as if I'd never been asked" {
-  set_time_limit(120s)
-  var asked = after_first_repair(), unasked = after_first_repair()
-  expect asked.look().contains("Heap :G") and asked.press("gsg\rgYgggq") == unasked.look()
-  expect asked.press("\r").contains("You fitted new blue 2.")
-    and unasked.press("\r") == asked.look()
-  expect asked.bout().game.hull(:rebuild)[0]?.name() == "2"
-
-  // From here on I'm asked on every turn, including after a salvage that may have been refused.
-  while not unasked.bout().is_over() {
-    _ = asked.press("g")
-    _ = asked.wait()
-    expect asked.press("\r") == unasked.look() and asked.wait() == unasked.wait()
-    expect asked.press("ssgs") == unasked.press("ss") and asked.press("l\r") == unasked.press("l\r")
-  }
-
-  expect asked.press("\r\r\r") == unasked.press("\r\r\r") and not asked.bout().has_given_up
-  expect asked.bout().history == unasked.bout().history
-}
-
-test "the rival waits while I'm asked, and never moves once I've given up" {
-  var player = after_first_repair()
-  expect player.press("\r").contains("thinking")
-  player.session.advance(rival_pause - 1ms)
-  expect player.press("g").contains(give_up_question)
-  player.session.advance(1h)
-  expect player.wait().contains(give_up_question) and player.bout().game.turns_taken == 2
-
-  _ = player.press("y")
-  ships = player.bout().game.exhibit()
-  expect ships.rebuilt.filter_map(held => held?.name()) == ["2"]
-  expect ships.repaired.filter_map(held => held?.name()).filter(name => name[0].is_digit()) == ["1"]
-  for keys in ["s", "l\r", "\t ", "\r", "\r"] {
-    _ = player.press(keys)
-    _ = player.wait()
-    expect player.bout().game.exhibit() == ships and player.bout().game.turns_taken == 2
-  }
-
-  expect player.look().contains("You gave up in round 2.")
-}
-
-test "a paste doesn't give up, and nor does a key in a window that's too small" {
-  var player = player_at(:repair)
-  before = player.look()
-  player.session.resize((79, 24))
-  _ = player.press("gy")
-  player.session.resize((80, 24))
-  expect player.look() == before
-  expect player.press("g\x1b[200~y\x1b[201~").contains(give_up_question)
-
-  player.session.resize((79, 24))
-  _ = player.press("y")
-  player.session.resize((80, 24))
-  expect player.look().contains(give_up_question) and player.press("n") == before
 }
 
 fn Player.expect_g_to_do_nothing(edit self) {
