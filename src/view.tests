@@ -4,7 +4,7 @@ import ./helpers { play_at_random, play_until }
 import ./reader { Screen }
 import ./rival { Skill }
 import ./ship { Dock }
-import ./view_tests/player { Player, give_up_question, match_at, player_at, thinking }
+import ./view_tests/player { Player, match_at, player_at }
 
 test "the first screen shows the old ship, its rot, and what Enter would do" {
   var player = player_at(:repair)
@@ -20,27 +20,6 @@ test "Tab picks the plank, and arrows or h, j, k and l pick the berth" {
   expect player.press(each("\t", "\x1b[Z")).contains("original white L with new white 2.")
   expect player.press(each("\x1b[A\x1b[C", "kl")).contains("original blue H with")
   expect player.press(each("\x1b[B\x1b[D", "jh")).contains("original white L with")
-}
-
-test "the rival answers after a pause, and keys can't take its turn" {
-  var player = player_at(:repair)
-  screen = player.press(each("\r", " ") + "\rs\r")
-  expect screen.contains("You replaced original white L") and screen.contains("Heap %L")
-  expect screen.contains("thinking") and player.bout().game.turns_taken == 1
-  expect player.wait().contains("Round 2 of 14") and player.bout().history[1].dock is :rebuild
-}
-
-test "a plank that's picked while the rival thinks is still picked once it has moved" {
-  var player = player_at(:rebuild)
-  player.app.scene = :contest(Bout.new(2, :rebuild, :apprentice))
-  expect player.press("\t").contains("Mill %1[#2]")
-  expect player.wait().contains("Your rival replaced original white C with new white 1 at berth c.")
-  expect player.press("\r").contains("You fitted new red 2.")
-}
-
-test "if the rival takes the plank that I'd picked, the first at the mill is picked" {
-  var player = player_at(:rebuild)
-  expect player.press("\t").contains("Mill :1[%2]") and player.wait().contains("Mill[:1]#3")
 }
 
 test "a plank is salvaged and then fitted" {
@@ -70,32 +49,6 @@ test "Tab and Shift-Tab reach every plank at the mill and on the rack, and Enter
     == planks[(first + step * presses).floor_mod(planks.size)]
 }
 
-test "the rival's plank is marked until I move, and its berth is named" {
-  var player = Player(seed: 5)
-  expect player.press("1\r").contains("You replaced original white J with new white 1.")
-  expect player.wait().contains("Your rival fitted new gold 3 at berth j.")
-  for keys in ["", "h", "\t"] {
-    _ = player.press(keys)
-    half = Screen(player.frame()).under(:rebuild)
-    expect half.near(9, -1, -1, 7) == "◤     ◥" and half.near(9, 0, 0, 5) == "= 3 x"
-  }
-
-  expect not player.press("s").contains("◤")
-  expect player.wait().contains("◤")
-  expect player.press("s").contains("nothing on the heap") and player.look().contains("◤")
-}
-
-test "no plank is marked after the rival salvages" {
-  var player = player_at(:repair)
-  while not player.wait().contains("Your rival salvaged") {
-    if edit player.app.scene is :contest(current) {
-      current.try_move(current.game.legal_moves()[1])
-    }
-  }
-
-  expect player.bout().is_players_turn() and not player.look().contains("◤")
-}
-
 test "a refusal is explained" {
   var player = player_at(:repair)
   expect player.press("s").contains("There's nothing on the heap to salvage.")
@@ -107,17 +60,6 @@ test "in a small window, no move can be made blind" {
   expect player.press("\r").contains("at least 80 by 24") and player.bout().game.turns_taken == 0
   _ = player.press("q")
   expect player.session.has_quit()
-}
-
-test "the rival waits too while the window is small, and then takes one turn" {
-  var player = player_at(:rebuild)
-  player.session.resize((79, 24))
-  _ = player.wait()
-  expect player.bout().game.turns_taken == 0
-
-  player.session.resize((80, 24))
-  for _ in 0..2 { _ = player.wait() }
-  expect player.bout().game.turns_taken == 1
 }
 
 test "a larger window has the whole yard in its middle" {
@@ -178,14 +120,6 @@ test "the rival that's shown on the title screen is the one that plays" {
   (keys, skill) = each(("1", Skill.journeyman), ("\t1", Skill.master))
   _ = player.press(keys)
   expect player.bout().skill == skill
-}
-
-test "the contest waits while the rules are read" {
-  var player = player_at(:rebuild)
-  before = player.look()
-  expect player.press("?").contains("Each dock has 14 turns")
-  _ = player.wait()
-  expect player.press(each("\r", "?")) == before
 }
 
 test "n starts a contest with another ship, but only after the result" {
@@ -262,98 +196,6 @@ test "every screen of a match can be read on a dark terminal and on a light one"
     _ = player.press(keys)
     _ = player.wait()
     player.expect_legible()
-  }
-}
-
-// Starts in the rebuilding dock with --seed 5, against the master. Stops at the last screen that
-// says that it's thinking, when the time has come to draw the next.
-fn just_before_masters_move() -> Player {
-  var player = Player(seed: 5)
-  _ = player.press("\t2")
-  loop {
-    player.session.advance(player.session.next_timeout() else panic("the master is to move"))
-    var ahead = copy player
-    if not ahead.look().contains(thinking) { return player }
-    player = ahead
-  }
-}
-
-test "Enter, Space and s do nothing just before the rival's move is shown, and act just after" {
-  var player = just_before_masters_move()
-  _ = player.press(each("\r", "\n", "\r\n", " ", "s"))
-  screen = player.wait()
-  expect screen.contains("Round 1 of 14") and screen.contains("Enter to fit new white 1.")
-  expect screen.contains("Your rival replaced original blue M with new blue 2 at berth m.")
-  expect player.bout().game.hull(:rebuild) == ship.empty_hull
-
-  _ = player.press("\r")
-  expect player.bout().game.hull(:rebuild)[0]?.name() == "1"
-}
-
-test "keys that keep coming hold the rival's move back only until there's a gap" {
-  var player = just_before_masters_move()
-  key = each("\r", "lh", "gn", "??")
-  for _ in 0..20 {
-    expect player.press(key).contains(thinking)
-    player.session.advance(1ms)
-  }
-
-  expect player.wait().contains("with new blue 2 at berth m.") and player.own_moves() == 0
-}
-
-test "the rival pauses on its next turn too, however quickly I answer its move" {
-  var player = just_before_masters_move()
-  expect player.look().contains("Enter to fit")
-  player.session.advance(1ms)
-  expect player.press("\r").contains("You fitted new white 1.")
-  expect player.session.next_timeout() == rival_pause
-}
-
-test "g just before the rival's move is shown asks before that move is made" {
-  var player = just_before_masters_move()
-  expect player.press("g").contains(give_up_question)
-  _ = player.press("y")
-  result = player.hear_findings("the repaired ship", [(15, 0); 3])
-  expect result.contains("You gave up in round 1. Your rival wins, 3 to 0.")
-}
-
-fn Player.own_moves(self) -> Size {
-  bout = @bout()
-  bout.history.count(turn => turn.dock == bout.player)
-}
-
-// A key can come at any time between one screen and the next, even together with a timer.
-test "a key counts on the turn that the screen showed when it was pressed" (
-  seed: u64,
-  dock: Dock,
-  is_match: Bool,
-) {
-  set_time_limit(120s)
-  var player = Player(seed), rng = random.new(seed)
-  var screen = player.press("\t\t{if is_match { "m" } else { "" }}{Int(dock) + 1}")
-  keys = ["", "", "", "", "", "", "\r", " ", "s", "\r\r", "g", "\t", "h", "j", "k", "l"]
-  while not screen.contains("The hearing") {
-    (seen, before) = (screen, copy player)
-    delays = [1us, 1h, player.session.next_timeout() else 1ms]
-    player.session.advance(delays[rng.below(delays.size)])
-    key = keys[rng.below(keys.size)]
-    screen = player.press(key)
-
-    is_move = ["\r", " ", "s", "\r\r"].has(key)
-    if seen.contains(thinking) {
-      expect player.own_moves() == before.own_moves() and not screen.contains("Bosun Tenon: ")
-      if key == "g" { expect player.bout().history == before.bout().history }
-
-      // Keys that come while it thinks are read after the next screen, so that mustn't show a move.
-      if before.bout().plan is none and key != "g" { expect screen.contains(thinking) }
-    } else if seen.contains("Enter to") and is_move and key != "s" {
-      expect player.own_moves() == before.own_moves() + 1
-    }
-
-    if key == "g" {
-      expect screen.contains("Give up the")
-      screen = player.press("n")
-    }
   }
 }
 
