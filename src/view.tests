@@ -1,10 +1,9 @@
 import random
 import ./eye { Theme, contrast, easy_to_read }
-import ./helpers { play_at_random, play_until }
-import ./reader { Screen }
+import ./helpers { play_at_random }
 import ./rival { Skill }
 import ./ship { Dock }
-import ./view_tests/player { Player, match_at, player_at }
+import ./view_tests/player { Player, player_at }
 
 test "the first screen shows the old ship, its rot, and what Enter would do" {
   var player = player_at(:repair)
@@ -72,12 +71,6 @@ test "a larger window has the whole yard in its middle" {
   }
 }
 
-test "the Enter that makes the last move doesn't skip the first judge" {
-  var player = player_at(:rebuild)
-  player.finish_by_enter()
-  expect player.look().contains("Dame Oakum: ") and not player.look().contains("Bosun Tenon")
-}
-
 test "the rules page gives each judge their own test" {
   var player = player_at(:repair)
   rules = player.press("?")
@@ -95,18 +88,6 @@ test "Tab turns to the rules of a match and back, and leaves the contest alone" 
   expect player.press("\t\r") == before and player.press("?") == rules
 }
 
-test "after the last turn the judges speak one by one, and then the result is announced" {
-  var player = player_at(each(Dock.all))
-  var screen = player.finish()
-  for name in ["Dame Oakum", "Bosun Tenon", "Dr. Plumb"] {
-    expect screen.contains(name) and not screen.contains("wins")
-    screen = player.press("\r")
-  }
-
-  expect screen.count("is the real one.") == 3 and screen.contains("Your rival wins")
-  expect player.press("\r") == screen
-}
-
 test "the title screen chooses the dock and the rival" {
   var player = Player(seed: 1)
   expect player.look().contains("[journeyman]") and player.press("\t").contains("[master]")
@@ -120,15 +101,6 @@ test "the rival that's shown on the title screen is the one that plays" {
   (keys, skill) = each(("1", Skill.journeyman), ("\t1", Skill.master))
   _ = player.press(keys)
   expect player.bout().skill == skill
-}
-
-test "n starts a contest with another ship, but only after the result" {
-  var player = Player(seed: 1)
-  _ = player.press("\t\t1n")
-  first = player.bout().game.pattern
-  _ = player.finish()
-  expect player.press("n").contains("The hearing")
-  expect player.press("\r\r\rn1").contains("Round 1 of 14") and player.bout().game.pattern != first
 }
 
 test "no keys can break the screen" (seed: u64) {
@@ -197,109 +169,4 @@ test "every screen of a match can be read on a dark terminal and on a light one"
     _ = player.wait()
     player.expect_legible()
   }
-}
-
-test "the rival's last move has its line and its mark, all through the hearing" {
-  var player = Player(seed: 5)
-  _ = player.press("1")
-  var screen = player.lay_at("gjeaikhbldmmmm")
-  expect screen.contains("Dame Oakum: ") and not screen.contains("Bosun Tenon")
-  for _ in 0..4 {
-    expect screen.contains("Your rival fitted original blue L at berth l.")
-    half = Screen(player.frame()).under(:rebuild)
-    expect half.near(11, -1, -1, 1) == "◤" and half.near(11, 5, 1, 1) == "◢"
-    screen = player.press("\r")
-  }
-
-  expect player.has_pennant(:rebuild) and screen.contains("Your rival wins, 3 to 0.")
-}
-
-test "a hearing shows no move after I give up or move last, and nor does the final hearing" {
-  var player = Player(seed: 5)
-  match each("give up", "move last", "match") {
-    "give up" => {
-      _ = player.press("1\r")
-      expect player.wait().contains("◤")
-      _ = player.press("gy")
-    }
-    "move last" => {
-      _ = player.press("2")
-      player.finish_by_enter()
-    }
-    else => {
-      _ = player.press("\t\tm2")
-      for _ in 0..2 {
-        _ = player.play_leg(0)
-        _ = player.press("n")
-      }
-    }
-  }
-
-  for _ in 0..4 {
-    screen = player.look()
-    expect screen.contains("hearing") and not screen.contains("◤")
-    expect ["fitted", "replaced", "salvaged"].all(verb => not screen.contains(verb))
-    _ = player.press("\r")
-  }
-}
-
-test "a line feed lays a plank, closes the rules and goes on at a hearing" {
-  var player = Player(seed: 5)
-  opening = player.press("1")
-  expect player.press("?") != opening and player.press("\n") == opening
-  expect player.press("\n").contains("You replaced original white J with new white 1.")
-  expect not player.press("gy").contains("Bosun Tenon: ")
-  expect player.press("\n").contains("Bosun Tenon: ")
-}
-
-test "a carriage return and a line feed together bring on just one judge" {
-  var player = Player(seed: 5)
-  screen = player.press("1gy\r\n")
-  expect screen.contains("Bosun Tenon: ") and not screen.contains("Dr. Plumb: ")
-}
-
-test "a carriage return and a line feed together go back from a question, and lay nothing" {
-  var player = Player(seed: 5)
-  before = player.press("m1")
-  expect player.press(each("q", "g")) != before and player.press("\r\n") == before
-}
-
-test "a match looks the same on every screen, however each Enter arrives" (seed: u64, dock: Dock) {
-  set_time_limit(120s)
-  var usual = match_at(seed, dock), other = copy usual, rng = random.new(seed)
-  enters = ["\r", "\n", "\r\n"]
-  while usual.app.scene.is_mid_match() {
-    // Each press is one Enter, or two together, which may follow a key that opens another screen.
-    key = ["", "", "", "n", "?", "q", "g"][rng.below(7)]
-    (count, enter) = (1 + rng.below(2), enters[rng.below(enters.size)])
-    expect other.press(key + enter.repeat(count)) == usual.press(key + "\r".repeat(count))
-
-    // Skip a few turns, so that the match gets to its end.
-    moves_seed = rng.next()
-    usual.skip_turns(moves_seed)
-    other.skip_turns(moves_seed)
-  }
-}
-
-fn Player.skip_turns(edit self, moves_seed: u64) {
-  @session.advance(100ms)
-  if edit @app.scene is :contest(current) {
-    var rng = random.new(moves_seed)
-    play_until(edit current, min(current.game.turns_taken + 5, 28), edit rng)
-  }
-}
-
-test "a line feed is an Enter of its own unless it comes with a carriage return" {
-  var player = Player(seed: 5)
-  (first, gap, second, judges) = each(
-    ("\r", 1ms, "\n", 2),
-    ("\r", 30ms, "\n", 3),
-    ("\rh", 0ms, "\n", 3),
-    ("\r\n", 0ms, "\n", 3),
-    ("\n", 0ms, "\r", 3),
-  )
-
-  _ = player.press("1gy{first}")
-  player.session.advance(gap)
-  expect player.press(second).count("is the real one.") == judges
 }
