@@ -77,3 +77,16 @@ test "a seed that isn't a number is refused" {
   Env.arguments = ["--seed", "five"]
   expect main() == 2 and Terminal.mode is :normal and Stdout.out.is_empty()
 }
+
+test "a seed below 0 or above the largest is refused" {
+  Env.arguments = ["--seed", each("-1", "18446744073709551616")]
+  expect main() == 2 and Log.lines.any(line => line.contains("--seed is out of range"))
+}
+
+test "the largest seed deals a contest" {
+  run_as_written()
+  Env.arguments = ["--seed", "18446744073709551615"]
+  Stdin.after(1s, "1")
+  Stdin.after(2s, "q")
+  expect main() == 0 and Stdout.out.contains("Enter to replace original white J with new blue 1.")
+}

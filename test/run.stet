@@ -110,8 +110,24 @@ fn press_while_master_thinks(program: Setting) {
   }
 }
 
+fn expect_clean_end(child: exec.Child, terminal: net.Conn) {
+  // Read to the end, since it can't end while the terminal's buffer is full.
+  while tasks.limit_waits(10s, () => terminal.next()) is not none {}
+  if not exec.wait_for_end(child) is :exited(0) { panic("it didn't end cleanly") }
+}
+
+// Printing the usage ends the process, so main.tests can't try it.
+fn ask_for_help(program: Setting) {
+  child = start("{program} --help")
+  terminal = Exec.stream(child, :input) else panic("it has no terminal")
+  var screen = tui.Pane.new(80, 24, 0)
+  for text in ["usage: realship", "--seed N"] { wait_for(terminal, edit screen, text) }
+  expect_clean_end(child, terminal)
+}
+
 fn main() {
   program = Env.get("PROGRAM") else panic("PROGRAM isn't set")
+  ask_for_help(program)
   press_while_master_thinks(program)
 
   child = start("{program}")
@@ -143,8 +159,5 @@ fn main() {
   terminal.add("n".bytes)
   give_up_match(terminal, edit screen)
   terminal.add("q".bytes)
-
-  // Read to the end, since it can't end while the terminal's buffer is full.
-  while tasks.limit_waits(10s, () => terminal.next()) is not none {}
-  if not exec.wait_for_end(child) is :exited(0) { panic("it didn't end cleanly") }
+  expect_clean_end(child, terminal)
 }

@@ -15,6 +15,31 @@ test "after the last turn the judges speak one by one, and then the result is an
   expect player.press("\r") == screen
 }
 
+test "if the votes are level it's a draw, and neither ship has the pennant" {
+  var player = Player(seed: 5)
+  _ = player.press("\t\t2")
+
+  // Each move is s to salvage, or else a plank and then its berth.
+  for move in "s Mm s Ee Jj 7f 8d s Ff s Aa s Bb Gg".words() {
+    _ = player.wait()
+    if move == "s" {
+      expect player.press("s").contains("You salvaged")
+    } else {
+      player.pick(move[..1])
+      _ = player.lay_at(move[1..])
+    }
+  }
+
+  result = player.press("\r\r\r").words().list().join(" ")
+  expect result.contains("Dame Oakum: the rebuilt ship is the real one.")
+  expect result.contains("has 7 planks from the day she was launched. The other has 6.")
+  expect result.contains("Bosun Tenon: I abstain.") and result.contains("in each has 4 planks")
+  expect result.contains("Dr. Plumb: the repaired ship is the real one.")
+  expect result.contains("paint on 13 planks. The other has it on 8.")
+  expect result.contains("It's a draw, 1 to 1. The harbor will argue about it for years.")
+  expect not player.has_pennant(:repair) and not player.has_pennant(:rebuild)
+}
+
 test "the Enter that makes the last move doesn't skip the first judge" {
   var player = player_at(:rebuild)
   player.finish_by_enter()

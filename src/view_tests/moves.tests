@@ -50,6 +50,24 @@ test "a refusal is explained" {
   expect player.press("s").contains("There's nothing on the heap to salvage.")
 }
 
+test "once my three spare turns are spent, I can only replace a rotten plank" {
+  var player = Player(seed: 5)
+  _ = player.press("1")
+  for spare in ["2 spare turns", "1 spare turn", "0 spare turns"] {
+    screen = player.lay_at("a")
+    expect screen.contains("11 to replace") and screen.contains(spare)
+  }
+
+  for key in ["s", "\r"] {
+    screen = player.press(key)
+    expect screen.contains("You have no spare turns left, so you must replace a rotten plank.")
+    expect screen.contains("Round 4 of 14") and player.bout().is_players_turn()
+  }
+
+  expect player.press("\x1b[B\x1b[C")
+    .contains("Enter to replace original green G with new white 6.")
+}
+
 test "no keys can break the screen" (seed: u64) {
   set_time_limit(120s)
   var player = Player(seed), rng = random.new(seed)

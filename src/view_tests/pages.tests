@@ -42,3 +42,17 @@ test "Tab turns to the rules of a match and back, and leaves the contest alone" 
   expect player.press("\t") == rules
   expect player.press("\t\r") == before and player.press("?") == rules
 }
+
+test "Escape or Space closes the rules, and leaves the contest just as it was" {
+  var player = Player(seed: 5)
+  before = player.press("1")
+  expect player.press("?").contains("The rules")
+  expect player.press(each("\x1b", " ")) == before and player.bout().game.turns_taken == 0
+}
+
+test "Enter closes the rules at a hearing, and doesn't bring on the next judge" {
+  var player = Player(seed: 5)
+  before = player.press("1gy\r")
+  expect before.contains("Bosun Tenon: ") and not before.contains("Dr. Plumb: ")
+  expect player.press("?").contains("The rules") and player.press("\r") == before
+}

@@ -84,6 +84,16 @@ pub fn Player.wait(edit self) -> Text {
   screen
 }
 
+// Presses Tab until the plank with this name is picked.
+pub fn Player.pick(edit self, name: Str) {
+  for _ in @bout().game.planks_in_reach(@bout().player) {
+    if @bout().chosen.name() == name { return }
+    _ = @press("\t")
+  }
+
+  panic("plank {name} isn't in reach")
+}
+
 // Lays the plank that's already picked at each of these berths, and waits for each answer.
 pub fn Player.lay_at(edit self, berths: Str) -> Text {
   for letter in berths.bytes {

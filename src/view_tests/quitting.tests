@@ -95,6 +95,23 @@ test "if the window is narrowed while I'm asked whether I give up, only q and th
   expect player.session.has_quit() and not player.bout().has_given_up
 }
 
+test "in a small window, q's question takes the place of the one about giving up" {
+  var player = Player(seed: 5)
+  before = player.press("m1")
+  _ = player.press("g")
+  _ = player.resize(79, 24)
+  expect player.press("q").contains(quit_question) and player.press("s").contains(too_small)
+  expect player.resize(80, 24) == before and not player.session.has_quit()
+}
+
+test "in a single contest, q there quits at once, though I was being asked whether I give up" {
+  var player = Player(seed: 5)
+  _ = player.press("1g")
+  _ = player.resize(79, 24)
+  _ = player.press("q")
+  expect player.session.has_quit()
+}
+
 // The window may be too small either way, or both, down to one cell.
 fn random_size(edit rng: random.Rng) -> (Int, Int) {
   if rng.below(3) > 0 { return (80, 24) }

@@ -47,6 +47,35 @@ test "the contest waits while the rules are read" {
   expect player.press(each("\r", "?")) == before
 }
 
+test "after the rules, the rival takes its whole pause again" {
+  var player = Player(seed: 5)
+  _ = player.press("2")
+  player.session.advance(400ms)
+  _ = player.press("?")
+  player.session.advance(2s)
+  expect player.press("\r").contains(thinking) and player.session.next_timeout() == rival_pause
+
+  player.session.advance(rival_pause - 1ms)
+  expect player.look().contains(thinking) and player.session.next_timeout() == 1ms
+  expect player.wait().contains("Your rival replaced original green G with new white 1")
+}
+
+test "it does so after any other screen, even if it had decided on its move" {
+  var player = Player(seed: 5)
+  _ = player.press("\t2")
+  player.session.advance(rival_pause)
+  expect player.look().contains(thinking) and player.bout().plan is not none
+  if each(true, false) {
+    _ = player.press(each("??", "gn"))
+  } else {
+    _ = player.resize(79, 24)
+    _ = player.resize(80, 24)
+  }
+
+  expect player.look().contains(thinking) and player.session.next_timeout() == rival_pause
+  expect player.wait().contains("with new blue 2 at berth m.")
+}
+
 test "the rival waits too while the window is small, and then takes one turn" {
   var player = player_at(:rebuild)
   player.session.resize((79, 24))
@@ -69,6 +98,17 @@ test "a plank that's picked while the rival thinks is still picked once it has m
 test "if the rival takes the plank that I'd picked, the first at the mill is picked" {
   var player = player_at(:rebuild)
   expect player.press("\t").contains("Mill :1[%2]") and player.wait().contains("Mill[:1]#3")
+}
+
+test "a berth that's picked while the rival thinks is where Enter then lays my plank" {
+  var player = Player(seed: 5)
+  expect player.press("2jll").contains(thinking)
+  screen = player.wait()
+  expect screen.contains("Your rival replaced original green G with new white 1")
+  expect screen.contains("Enter to fit new blue 2.")
+
+  _ = player.press("\r")
+  expect Screen(player.frame()).under(:rebuild).berths()[7].contains(" 2 ")
 }
 
 test "Enter, Space and s do nothing just before the rival's move is shown, and act just after" {
