@@ -1,4 +1,4 @@
-import ./helpers { MidContest, finish_at_random, play_at_random, play_until }
+import ./helpers { MidContest, finish_at_random, first_leg_counts, play_at_random, play_until }
 
 test "the cursor stops at the edges, and the choice of plank goes around" {
   var bout = Bout.new(1, :rebuild, :apprentice)
@@ -101,8 +101,7 @@ test "nor can a rival that imagines the rest of the contest" {
 
 test "nor can it in either leg of a match" {
   set_time_limit(120s)
-  first = Scorecard { repaired: [6, 3, 10], rebuilt: [7, 6, 8] }
-  stage = each(Stage.first_leg, Stage.second_leg(first))
+  stage = each(Stage.first_leg, Stage.second_leg(first_leg_counts))
   expect_blind_rival(2, each(Dock.all), :journeyman, 0, stage)
 }
 

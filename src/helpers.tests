@@ -1,8 +1,10 @@
 import random { Rng }
 import ./bout { Bout }
 import ./game
+import ./judges { Exhibit }
 import ./rival
 import ./ship { Hull, Paint, Pattern, Plank }
+import ./totals { Scorecard }
 
 pub const all_red: Pattern = [Paint.red; ship.berth_count]
 
@@ -21,6 +23,13 @@ pub fn hull_of(drawing: Str) -> Hull {
 
   hull
 }
+
+pub fn exhibit_of(repaired: Str, rebuilt: Str) -> Exhibit {
+  Exhibit { pattern: all_red, repaired: hull_of(repaired), rebuilt: hull_of(rebuilt) }
+}
+
+// The counts from a close first leg, for tests that need a second.
+pub const first_leg_counts = Scorecard { repaired: [6, 3, 10], rebuilt: [7, 6, 8] }
 
 // Plays the player's turn as a person might: by pointing at things until a move is accepted. The
 // heap is salvaged often enough that both racks get planks.

@@ -1,8 +1,4 @@
-import ./helpers { all_red, hull_of }
-
-fn exhibit_of(repaired: Str, rebuilt: Str) -> Exhibit {
-  Exhibit { pattern: all_red, repaired: hull_of(repaired), rebuilt: hull_of(rebuilt) }
-}
+import ./helpers { all_red, exhibit_of, hull_of }
 
 fn scores_of(drawing: Str) -> List<Size> {
   Judge.all.map(judge => judge.score(hull_of(drawing), all_red))

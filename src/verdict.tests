@@ -1,12 +1,7 @@
 import random
-import ./helpers { MidContest, all_red, hull_of, play_until }
+import ./helpers { MidContest, exhibit_of, first_leg_counts, play_until }
 import ./reader { Screen, berth_text, name_of }
 import ./section
-import ./totals { Scorecard }
-
-fn exhibit_of(repaired: Str, rebuilt: Str) -> Exhibit {
-  Exhibit { pattern: all_red, repaired: hull_of(repaired), rebuilt: hull_of(rebuilt) }
-}
 
 test "each judge names their ship, and gives their own figures" {
   exhibit = exhibit_of("A+C++/+++++/++**O", "...../..DE./KL.J.")
@@ -226,8 +221,7 @@ fn expect_forfeit(shown: Screen, bout: Bout, round: Int) -> Int {
 
 test "whenever I give up, each judge still goes by their own test, and the rival wins" {
   set_time_limit(120s)
-  first = Scorecard { repaired: [6, 3, 10], rebuilt: [7, 6, 8] }
-  (player, stage) = (each(Dock.all), each(Stage.single, :first_leg, :second_leg(first)))
+  (player, stage) = (each(Dock.all), each(Stage.single, :first_leg, :second_leg(first_leg_counts)))
   var standings = Set<Int>()
   for seed in 0..12 {
     for turn in 0..28 {
@@ -268,8 +262,7 @@ fn expect_move(shown: Screen, line: Text?, dock: Dock, berth: ship.Berth?) {
 
 test "however a contest ends, its hearing shows the last move just if the rival ended it" {
   set_time_limit(120s)
-  first = Scorecard { repaired: [6, 3, 10], rebuilt: [7, 6, 8] }
-  (player, stage) = (each(Dock.all), each(Stage.single, :first_leg, :second_leg(first)))
+  (player, stage) = (each(Dock.all), each(Stage.single, :first_leg, :second_leg(first_leg_counts)))
   (turns, rivals_dock) = (each(0, 1, 2, 26, 27, 28), player.other())
   for seed in 0..12 {
     var bout = bout_after(turns, u64(seed), player, stage), line: Text? = none
