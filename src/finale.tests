@@ -1,13 +1,6 @@
 import ./helpers { all_red }
-import ./reader { Screen }
+import ./reader { Screen, Speaker, figures_in }
 import ./totals { Count, Scorecard }
-
-// The judges in the order that they speak, with words that belong to each one's test alone.
-table Speaker | title: Str    | belief: Str     | subject: Str {
-  oakum       | "Dame Oakum"  | "her timber"    | "her own planks"
-  tenon       | "Bosun Tenon" | "held together" | "best sections"
-  plumb       | "Dr. Plumb"   | "her design"    | "paint scored"
-}
 
 // One shipwright's counts, judge by judge.
 data Ships { first: [Count; 3], second: [Count; 3] }
@@ -29,27 +22,17 @@ fn finale_of(mine: Ships, rivals: Ships, my_first_dock: Dock) -> Finale {
   Finale { totals: Totals { first, second }, player: my_first_dock.other(), pattern: all_red }
 }
 
-fn figures_in(text: Str) -> List<Int> {
-  text.words().filter_map(word => word.trim_suffix(".").trim_suffix(",").to_int())
-}
-
 // Returns 1 if the judge should vote for me, -1 if for the rival, and 0 if they should abstain.
 fn expect_speech(shown: Screen, speaker: Speaker, mine: Ships, rivals: Ships) -> Int {
-  (_, row) = shown.find("{speaker.title}: ")
-  said = "{shown.lines[row + 1].trim()} {shown.lines[row + 2].trim()}"
-  for other in Speaker.all {
-    expect said.contains(other.belief) == (other == speaker)
-    expect said.contains(other.subject) == (other == speaker)
-  }
-
-  (about_me, about_rival) = said.cut_text("Your rival")
+  said = shown.speech(speaker, is_final: true)
+  (about_me, about_rival) = said.reason.cut_text("Your rival")
   expect figures_in(about_me) == mine.figures(speaker)
   expect about_rival is some(rest) and figures_in(rest) == rivals.figures(speaker)
-  expect said.ends_with(".")
+  expect said.reason.ends_with(".")
 
   vote = (mine.figures(speaker)[2] - rivals.figures(speaker)[2]).sign()
   findings = ["I vote for your rival.", "The totals are level, so I abstain.", "I vote for you."]
-  expect shown.lines[row].trim() == "{speaker.title}: {findings[vote + 1]}"
+  expect said.finding == findings[vote + 1]
   vote
 }
 

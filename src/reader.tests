@@ -1,6 +1,7 @@
 // Reads a screen as a player would, by finding a heading and looking under it. It uses none of the
 // drawing code, so the marks and the layout of a ship are written out again here.
 import extra/tui { Frame }
+import ./judges { Judge }
 import ./section
 import ./ship { Berth, Dock, Hull, Paint, Pattern, Plank }
 
@@ -73,4 +74,43 @@ pub fn Screen.expect_joints(self, hull: Hull) {
       expect @near(berth, 2, 1, 1) == if is_joined { below } else { " " }
     }
   }
+}
+
+// Expects the corners that mark the rival's plank to be around this berth, and nowhere else.
+pub fn Screen.expect_mark(self, dock: Dock, marked: Berth?) {
+  for (corner, across, down) in [("◤", -1, -1), ("◥", 5, -1), ("◣", -1, 1), ("◢", 5, 1)] {
+    expect @lines.join("").count(corner) == if marked is none { 0 } else { 1 }
+    if marked is some(berth) { expect @under(dock).near(berth, across, down, 1) == corner }
+  }
+}
+
+// The judges in the order that they speak, with words that belong to each one's test alone. They
+// word their subject differently at a match's final hearing.
+pub table Speaker | title: Str    | belief: Str     | subject: Str               | final_subject: Str {
+  oakum           | "Dame Oakum"  | "her timber"    | "the day she was launched" | "her own planks"
+  tenon           | "Bosun Tenon" | "held together" | "best section"             | "best sections"
+  plumb           | "Dr. Plumb"   | "her design"    | "original paint"           | "paint scored"
+}
+
+pub fn Speaker.judge(self) -> Judge { [Judge.timber, :section, :pattern][Int(self)] }
+
+// What follows a judge's name on its row, and the two rows below that, run together.
+pub data Said { finding: Text, reason: Text }
+
+// Reads a judge's speech, and expects it to speak of their own test and no other.
+pub fn Screen.speech(self, speaker: Speaker, is_final: Bool = false) -> Said {
+  (_, row) = @find("{speaker.title}: ")
+  finding = @lines[row].trim().strip_prefix("{speaker.title}: ") else panic("a name comes first")
+  reason = "{@lines[row + 1].trim()} {@lines[row + 2].trim()}"
+  for other in Speaker.all {
+    subject = if is_final { other.final_subject } else { other.subject }
+    expect reason.contains(other.belief) == (other == speaker)
+    expect reason.contains(subject) == (other == speaker)
+  }
+
+  Said { finding, reason }
+}
+
+pub fn figures_in(text: Str) -> List<Int> {
+  text.words().filter_map(word => word.trim_suffix(".").trim_suffix(",").to_int())
 }

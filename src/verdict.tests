@@ -1,6 +1,6 @@
 import random
 import ./helpers { MidContest, exhibit_of, first_leg_counts, play_until }
-import ./reader { Screen, berth_text, name_of }
+import ./reader { Screen, Speaker, berth_text, figures_in, name_of }
 import ./section
 
 test "each judge names their ship, and gives their own figures" {
@@ -78,13 +78,6 @@ fn bout_after(turns: Size, seed: u64, player: Dock, stage: Stage = :single) -> B
   bout
 }
 
-// The judges in the order that they speak, with words that belong to each one's test alone.
-table Speaker | judge: Judge | title: Str    | belief: Str     | subject: Str {
-  oakum       | :timber      | "Dame Oakum"  | "her timber"    | "the day she was launched"
-  tenon       | :section     | "Bosun Tenon" | "held together" | "best section"
-  plumb       | :pattern     | "Dr. Plumb"   | "her design"    | "original paint"
-}
-
 fn counts_of(bout: Bout, judge: Judge) -> (Size, Size) {
   pattern = bout.game.pattern
   (judge.score(bout.game.hull(:repair), pattern), judge.score(bout.game.hull(:rebuild), pattern))
@@ -97,25 +90,18 @@ fn ship_ahead(counts: (Size, Size)) -> Str? {
 }
 
 fn expect_speech(shown: Screen, bout: Bout, speaker: Speaker) {
-  (_, row) = shown.find("{speaker.title}: ")
-  counts = counts_of(bout, speaker.judge)
+  said = shown.speech(speaker)
+  counts = counts_of(bout, speaker.judge())
   finding = ship_ahead(counts).map(ship => "{ship} is the real one.") else "I abstain."
-  expect shown.lines[row].trim() == "{speaker.title}: {finding}"
+  expect said.finding == finding
 
-  reason = "{shown.lines[row + 1].trim()} {shown.lines[row + 2].trim()}"
-  for other in Speaker.all {
-    expect reason.contains(other.belief) == (other == speaker)
-    expect reason.contains(other.subject) == (other == speaker)
-  }
-
-  figures = reason.replace(".", "").words().filter_map(word => word.to_int())
   (most, fewer) = (max(counts.0, counts.1), min(counts.0, counts.1))
-  expect figures == if most == fewer { [most] } else { [most, fewer] }
+  expect figures_in(said.reason) == if most == fewer { [most] } else { [most, fewer] }
 
   if speaker is :tenon and most > fewer {
     hull = bout.game.hull(if counts.0 > counts.1 { :repair } else { :rebuild })
     letters = section.largest(hull).filter_map(berth => hull[berth].map(plank => name_of(plank)))
-    expect reason.contains("({letters.sorted().join("")})")
+    expect said.reason.contains("({letters.sorted().join("")})")
   }
 }
 
@@ -164,14 +150,14 @@ test "the hearing shows each ship in its dock, and each judge deciding by their 
     var bout = bout_after(28, u64(seed), player)
     for now, speaker in Speaker.all {
       shown = Screen(screen(bout))
-      expect_ships(shown, bout, speaker.judge)
+      expect_ships(shown, bout, speaker.judge())
       for earlier in Speaker.all[..now + 1] { expect_speech(shown, bout, earlier) }
 
       // The later speeches and the result aren't given away.
       expect shown.lines[speeches_row + speech_rows * (now + 1)..23].all(line => line.is_blank())
       expect not shown.lines[2].contains("THE REAL SHIP")
 
-      (repair, rebuild) = counts_of(bout, speaker.judge)
+      (repair, rebuild) = counts_of(bout, speaker.judge())
       findings.add((speaker, (repair - rebuild).sign()))
       bout.hear_next()
     }
@@ -229,7 +215,7 @@ test "whenever I give up, each judge still goes by their own test, and the rival
       bout.give_up()
       for speaker in Speaker.all {
         shown = Screen(screen(bout))
-        expect_ships(shown, bout, speaker.judge)
+        expect_ships(shown, bout, speaker.judge())
         expect_speech(shown, bout, speaker)
         expect shown.lines[21..23].all(line => line.is_blank())
         expect not shown.lines[2].contains("THE REAL SHIP")
@@ -252,12 +238,7 @@ fn expect_move(shown: Screen, line: Text?, dock: Dock, berth: ship.Berth?) {
   verbs = ["fitted", "replaced", "salvaged"]
   lines = shown.lines.filter(text => verbs.any(verb => text.contains(verb)))
   expect lines.size <= 1 and lines.first().map(text => "{text.trim()}") == line
-  for (corner, across, down) in [("◤", -1, -1), ("◥", 5, -1), ("◣", -1, 1), ("◢", 5, 1)] {
-    expect shown.lines.join("").count(corner) == if berth is none { 0 } else { 1 }
-    if berth is some(marked) {
-      expect shown.under(dock).near(marked, across, down, 1) == corner
-    }
-  }
+  shown.expect_mark(dock, berth)
 }
 
 test "however a contest ends, its hearing shows the last move just if the rival ended it" {

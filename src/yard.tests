@@ -148,12 +148,7 @@ test "just the plank that the rival has just laid is marked" (
   watch(seed, player, stage, (shown, bout) => {
     turn = bout.game.turns_taken
     marked = if bout.is_players_turn() and turn > 0 { berth_filled(bout, turn - 1) } else { none }
-    for (corner, across, down) in [("◤", -1, -1), ("◥", 5, -1), ("◣", -1, 1), ("◢", 5, 1)] {
-      expect shown.lines.join("").count(corner) == if marked is none { 0 } else { 1 }
-      if marked is some(berth) {
-        expect shown.under(player.other()).near(berth, across, down, 1) == corner
-      }
-    }
+    shown.expect_mark(player.other(), marked)
   })
 }
 

@@ -6,7 +6,7 @@ import extra/tui { Frame }
 import ../app { App }
 import ../bout { Bout }
 import ../helpers { Tactic }
-import ../reader { Screen }
+import ../reader { Screen, Speaker, figures_in }
 import ../ship { Dock }
 import ../view
 
@@ -136,14 +136,13 @@ pub fn Player.finish_by_enter(edit self) {
 // Expects the judges to find for one ship in turn, each with the two counts that are given for
 // them. Returns the screen with the result.
 pub fn Player.hear_findings(edit self, ship: Str, counts: [(Int, Int); 3]) -> Text {
-  for heard, name in ["Dame Oakum", "Bosun Tenon", "Dr. Plumb"] {
+  for heard, speaker in Speaker.all {
     screen = @look()
     expect screen.count("is the real one.") == heard + 1 and not screen.contains("wins")
 
-    shown = Screen(@frame())
-    (_, row) = shown.find("{name}: {ship} is the real one.")
-    reason = shown.lines[row + 1..row + 3].join(" ").replace(".", "")
-    expect reason.words().filter_map(word => word.to_int()) == [counts[heard].0, counts[heard].1]
+    said = Screen(@frame()).speech(speaker)
+    expect said.finding == "{ship} is the real one."
+    expect figures_in(said.reason) == [counts[heard].0, counts[heard].1]
     _ = @press(if heard == 1 { " " } else { "\r" })
   }
 
