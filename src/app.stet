@@ -35,6 +35,11 @@ pub fn App.give_up(edit self) {
   bout.give_up()
 }
 
+// The rival starts its pause again once a screen that covers the contest has gone.
+pub fn App.interrupt_rival(edit self) {
+  if edit @scene is :contest(bout) { bout.restart_rivals_pause() }
+}
+
 pub fn Scene.is_in_play(self) -> Bool { self is :contest(bout) and not bout.is_over() }
 
 // Whether this is part of a match whose result is still to come.

@@ -7,6 +7,8 @@ import ./rival { Skill }
 import ./ship { Berth, Dock, Pattern, Plank }
 import ./totals { Scorecard, Stage, Totals }
 
+part rivals_turn
+
 pub data Turn { dock: Dock, move: Move, deed: Deed }
 
 // Once the contest is over, the judges speak in turn, and then the result is announced.
@@ -16,9 +18,6 @@ pub fn Hearing.next(self) -> Hearing {
   :speaking(judge) = self else return :announced
   if Judge.all.get(Int(judge) + 1) is some(next) { :speaking(next) } else { :announced }
 }
-
-// The rival's choice, and the state of its luck afterward.
-pub type Plan = (Move, Rng)
 
 pub type Bout {
   pub readonly game: Game,
@@ -32,8 +31,7 @@ pub type Bout {
   pub readonly refusal: Refusal? = none,
   pub readonly has_given_up: Bool = false,
   pub readonly hearing: Hearing = :speaking(:timber),
-  // What the rival has decided on, until it makes that move.
-  pub readonly plan: Plan? = none,
+  pub readonly rivals_turn: RivalsTurn = :pausing(none),
   // Both legs of a match are dealt from this.
   seed: u64,
   // These are kept apart, so that the rival's imagined contests say nothing about the real one.
@@ -45,19 +43,21 @@ pub type Bout {
   // The chosen plank is always at the mill or on the player's rack.
   claim @game.planks_in_reach(@player).has(@chosen)
   // Thinking ahead of time doesn't change the rival's move, which stays legal until it's made.
-  claim if @plan is some(plan) {
+  claim if @rivals_turn.plan() is some(plan) {
     identical(plan, decision(@game, @skill, @stage, @rival_luck))
       and @game.mover() != @player
-      and @game.allows(plan.0)
+      and @game.allows(plan.move)
   }
   // If that's a match's last move, it stays the best.
-  claim if @plan is some(plan) and @skill is not :apprentice and @stage is :second_leg(first) {
-    @game.turns_left(:repair) > 0 or every move: Move {
-      if @game.allows(move) {
-        rival.result_after(@game, move, first) <= rival.result_after(@game, plan.0, first)
+  claim if @rivals_turn.plan() is some(plan)
+      and @skill is not :apprentice
+      and @stage is :second_leg(first) {
+        @game.turns_left(:repair) > 0 or every move: Move {
+          if @game.allows(move) {
+            rival.result_after(@game, move, first) <= rival.result_after(@game, plan.move, first)
+          }
+        }
       }
-    }
-  }
   // A contest that's been played out can't be given up.
   claim not (@has_given_up and @game.is_over())
   // **Once I've given up, no plank moves,** and there's no taking it back.
@@ -229,57 +229,7 @@ pub fn Bout.try_move(edit self, move: Move) {
 // What the rival would decide. Only claims use this.
 fn decision(game: Game, skill: Skill, stage: Stage, take rival_luck: Rng) -> Plan {
   move = rival.choose(game, skill, stage, edit rival_luck)
-  (move, rival_luck)
-}
-
-// The slow part of the rival's turn, which is done just once, and moves nothing.
-pub fn Bout.let_rival_think(edit self) {
-  require @is_rivals_turn()
-  claim never panics
-  claim @plan is not none and identical(self, Bout { ..old self, plan: @plan })
-
-  if @plan is not none { return }
-  var rival_luck = @rival_luck
-  move = rival.choose(@game, @skill, @stage, edit rival_luck)
-  @plan = (move, rival_luck)
-}
-
-pub fn Bout.take_rivals_turn(edit self) {
-  require @is_rivals_turn()
-  claim never panics
-
-  // **The rival plays by my rules, and can't see what's coming.** It makes one move in its own
-  // dock, through `Game.play`. The contest's luck has no part in choosing that move or a later one.
-  claim {
-    (move, rival_luck) = decision(old @game, @skill, @stage, old @rival_luck)
-    @follows(old self, @player.other(), outcome(old @game, move, old @luck))
-      and identical(@rival_luck, rival_luck)
-  }
-
-  // **My aim is mine.** Enter still means the same move, unless the rival has taken that plank.
-  claim if @game.planks_in_reach(@player).has(old @chosen) {
-    @aimed_move() == (old self).aimed_move()
-  }
-
-  // **The match's last move is the best there is,** for a journeyman or a master. `play` proves
-  // that `result_after` foresees the right ships.
-  claim if @skill is not :apprentice and @stage is :second_leg(first) and @game.is_over() {
-    every move: Move {
-      if (old @game).allows(move) {
-        @totals() is some(totals)
-          and totals.result_for(@player.other()) >= rival.result_after(old @game, move, first)
-      }
-    }
-  }
-
-  @let_rival_think()
-  (move, rival_luck) = @plan.take() else panic("the rival has thought")
-  @rival_luck = rival_luck
-  deed = @game.play(move, edit @luck) catch _ { panic("the rival only chooses legal moves") }
-  @history.push(Turn { dock: @player.other(), move, deed })
-
-  planks = @game.planks_in_reach(@player)
-  if not planks.has(@chosen) { @chosen = planks[0] }
+  Plan { move, rival_luck }
 }
 
 // Ends the contest on either dock's turn.

@@ -17,9 +17,6 @@ const same_press = 5ms
 // A timer this short fires once the screen has been drawn, and before any later key.
 const next_frame = 1us
 
-// How far the rival's turn has got. Its move is drawn first, and only then made.
-type Progress = pausing | decided | drawing
-
 data Direction { arrow: Key, letter: Char, across: Int, down: Int }
 
 const directions = [
@@ -32,7 +29,10 @@ const directions = [
 pub fn show(edit app: App) {
   drop_line_feed_after_return(edit app)
   ui.with_size((columns, rows) => {
-    if columns < yard.width or rows < yard.height {
+    is_small = columns < yard.width or rows < yard.height
+    if is_small or app.question is not none or app.rules_page is not none { app.interrupt_rival() }
+
+    if is_small {
       show_small_window(edit app, columns, rows)
     } else if app.question is some(question) {
       show_centered(pages.asking(question, app.scene.is_mid_match()))
@@ -112,7 +112,6 @@ fn show_rules(edit app: App, page: RulesPage) {
 fn show_current(edit app: App) {
   match edit app.scene {
     :title => show_title(edit app)
-    :contest(bout) if bout.is_over() => show_hearing(edit bout)
     :contest(bout) => show_contest(edit bout)
     :final_hearing(current) => show_final_hearing(edit current)
   }
@@ -128,8 +127,48 @@ fn show_title(edit app: App) {
   if ui.is_pressed(:char('m')) { app.is_match_chosen = not app.is_match_chosen }
 }
 
+fn show_bout(bout: Bout) {
+  show_centered(if bout.is_over() { verdict.screen(bout) } else { yard.screen(bout) })
+}
+
 fn show_contest(edit bout: Bout) {
-  if bout.is_rivals_turn() { show_rivals_turn(edit bout) } else { show_centered(yard.screen(bout)) }
+  if bout.is_rivals_turn() { show_rivals_turn(edit bout) } else { show_bout(bout) }
+  if bout.is_over() {
+    if is_confirmed() { bout.hear_next() }
+  } else {
+    take_keys_in_play(edit bout)
+  }
+}
+
+// No key can make the player's move before they've been shown the rival's, since `try_move` does
+// nothing on the rival's turn, and that turn lasts until its move is on the screen.
+fn show_rivals_turn(edit bout: Bout) {
+  match bout.rivals_turn {
+    :pausing(_) => {
+      show_bout(bout)
+      if ui.after("pausing", rival_pause) { bout.let_rival_think() }
+    }
+    // No key is read while the rival thinks, so some may be waiting. They're read after this screen
+    // has been drawn, which is why it doesn't have the move yet.
+    :decided(_) => {
+      show_bout(bout)
+      if ui.after("decided", next_frame) { bout.show_rivals_move() }
+    }
+    // Once this screen has been drawn, the timer makes the move before any later key is read. So a
+    // key that gets here was pressed before that. It puts the drawing off, and then acts as usual.
+    :showing(_) => {
+      show_bout(bout.preview_rivals_turn())
+      ui.intercept_keys(_ => {
+        bout.put_off_rivals_move()
+        false
+      })
+
+      if ui.after("showing", next_frame) { bout.take_rivals_turn() }
+    }
+  }
+}
+
+fn take_keys_in_play(edit bout: Bout) {
   for way in directions {
     if ui.is_pressed(way.arrow) or ui.is_pressed(:char(way.letter)) {
       bout.move_cursor(way.across, way.down)
@@ -140,49 +179,6 @@ fn show_contest(edit bout: Bout) {
   if ui.is_pressed(:tab, mods: :shift) { bout.choose_next(-1) }
   if is_confirmed() { bout.try_move(bout.aimed_move()) }
   if ui.is_pressed(:char('s')) { bout.try_move(:salvage) }
-}
-
-// The rival's turn starts again with its pause if another screen comes between.
-fn show_rivals_turn(edit bout: Bout) {
-  ui.with_state(
-    "rival",
-    "{bout.game.turns_taken}",
-    Progress.pausing,
-    kept => Progress.from_name(try kept.utf8()),
-    (progress, edit kept) => kept.extend(progress.name),
-    (edit progress) => show_progress(edit bout, edit progress),
-  )
-}
-
-// No key is read while the rival thinks, and a timer goes before the keys that are waiting. So it
-// stays the rival's turn until its move has been drawn, and a waiting key puts that drawing off.
-fn show_progress(edit bout: Bout, edit progress: Progress) {
-  show_centered(if progress is :drawing { screen_after_rival(bout) } else { yard.screen(bout) })
-  ui.intercept_keys(_ => {
-    if progress is :drawing { progress = :decided }
-    false
-  })
-
-  if ui.after(progress.name, if progress is :pausing { rival_pause } else { next_frame }) {
-    match progress {
-      :pausing => {
-        bout.let_rival_think()
-        progress = :decided
-      }
-      :decided => progress = :drawing
-      :drawing => bout.take_rivals_turn()
-    }
-  }
-}
-
-fn screen_after_rival(take bout: Bout) -> Frame {
-  bout.take_rivals_turn()
-  if bout.is_over() { verdict.screen(bout) } else { yard.screen(bout) }
-}
-
-fn show_hearing(edit bout: Bout) {
-  show_centered(verdict.screen(bout))
-  if is_confirmed() { bout.hear_next() }
 }
 
 fn show_final_hearing(edit current: Finale) {

@@ -64,7 +64,7 @@ test "it does so after any other screen, even if it had decided on its move" {
   var player = Player(seed: 5)
   _ = player.press("\t2")
   player.session.advance(rival_pause)
-  expect player.look().contains(thinking) and player.bout().plan is not none
+  expect player.look().contains(thinking) and player.bout().rivals_turn.plan() is not none
   if each(true, false) {
     _ = player.press(each("??", "gn"))
   } else {
@@ -165,7 +165,9 @@ test "a key counts on the turn that the screen showed when it was pressed" (
       if key == "g" { expect player.bout().history == before.bout().history }
 
       // Keys that come while it thinks are read after the next screen, so that mustn't show a move.
-      if before.bout().plan is none and key != "g" { expect screen.contains(thinking) }
+      if before.bout().rivals_turn.plan() is none and key != "g" {
+        expect screen.contains(thinking)
+      }
     } else if seen.contains("Enter to") and is_move and key != "s" {
       expect player.own_moves() == before.own_moves() + 1
     }
