@@ -1,6 +1,7 @@
 // The state of the whole program, which may play many contests and matches.
 import random { Rng }
-import ./bout { Bout, Finale }
+import ./bout { Bout }
+import ./finale { Finale }
 import ./pages { Question, RulesPage }
 import ./rival { Skill }
 import ./ship { Dock }
@@ -64,7 +65,7 @@ pub fn Scene.next(self) -> Scene? {
     :contest(bout) if bout.game.is_over() and bout.hearing is :announced => match bout.stage {
       :single => :title
       :first_leg => :contest(bout.second_leg())
-      :second_leg(_) => :final_hearing(bout.finale())
+      :second_leg(_) => :final_hearing(Finale(bout))
     }
     :final_hearing(finale) if finale.hearing is :announced => :title
     else => none

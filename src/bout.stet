@@ -2,22 +2,15 @@
 // just happened.
 import random { Rng }
 import ./game { Deed, Game, Move, Refusal }
+import ./hearing { Hearing }
 import ./judges { Exhibit, Judge }
 import ./rival { Skill }
-import ./ship { Berth, Dock, Pattern, Plank }
+import ./ship { Berth, Dock, Plank }
 import ./totals { Scorecard, Stage, Totals }
 
-part rivals_turn
+part bout_claims, rivals_turn
 
 pub data Turn { dock: Dock, move: Move, deed: Deed }
-
-// Once the contest is over, the judges speak in turn, and then the result is announced.
-pub type Hearing = speaking(Judge) | announced
-
-pub fn Hearing.next(self) -> Hearing {
-  :speaking(judge) = self else return :announced
-  if Judge.all.get(Int(judge) + 1) is some(next) { :speaking(next) } else { :announced }
-}
 
 pub type Bout {
   pub readonly game: Game,
@@ -69,12 +62,6 @@ pub type Bout {
   // **The rival never gives up,** and no move gives up for me.
   claim every method except [give_up] { @has_given_up == old @has_given_up }
 
-// How a seed's contests open. Only claims use this.
-fn opening(seed: u64) -> Game {
-  var luck = random.stream(seed, 0)
-  Game.new(edit luck)
-}
-
 pub fn Bout.new(seed: u64, player: Dock, skill: Skill, stage: Stage = :single) -> Bout {
   // **Both legs open alike,** since the deal depends on the seed alone.
   claim identical(result.game, opening(seed)) and result.seed == seed
@@ -104,21 +91,6 @@ pub fn Bout.second_leg(self) -> Bout {
 
 // Returns the match's totals as they stand, or none if this isn't its second leg.
 pub fn Bout.totals(self) -> Totals? { @stage.totals(@game.exhibit()) }
-
-// A judge's count for the ship in one dock. Only claims use this.
-fn Bout.count(self, judge: Judge, dock: Dock) -> Size {
-  judge.score(@game.hull(dock), @game.pattern)
-}
-
-// **Each ship counts once, for whoever built it,** at any point in the second leg.
-pub proof fn each_ship_counts_for_its_builder(first: Bout, second: Bout, judge: Judge) {
-  require first.stage is :first_leg and first.game.is_over()
-  require second.stage == first.second_leg().stage and second.player == first.second_leg().player
-  claim second.totals()?.total(judge, second.player)
-    == first.count(judge, first.player) + second.count(judge, second.player)
-  claim second.totals()?.total(judge, second.player.other())
-    == first.count(judge, first.player.other()) + second.count(judge, second.player.other())
-}
 
 pub fn Bout.is_over(self) -> Bool { @has_given_up or @game.is_over() }
 
@@ -171,27 +143,6 @@ pub fn Bout.preview(self) -> Preview? {
   Preview { deed, exhibit: imagined.exhibit() }
 }
 
-// How things stand after a move. Only claims use this.
-data Outcome { game: Game, luck: Rng, move: Move, deed: Deed }
-
-fn outcome(take game: Game, move: Move, take luck: Rng) -> Outcome? {
-  deed = game.play(move, edit luck) catch _ { return none }
-  Outcome { game, luck, move, deed }
-}
-
-// Whether this is `before` after just that one move, with the move recorded under that dock.
-spec fn Bout.follows(self, before: Bout, dock: Dock, after: Outcome?) -> Bool {
-  after is some(made)
-    and before.game.mover() == dock
-    and identical(@game, made.game)
-    and identical(@luck, made.luck)
-    and @history == before.history + [Turn { dock, move: made.move, deed: made.deed }]
-    and @player == before.player
-    and @skill == before.skill
-    and @stage == before.stage
-    and @seed == before.seed
-}
-
 // Makes the player's move, or notes why it's refused. It does nothing out of turn.
 pub fn Bout.try_move(edit self, move: Move) {
   claim if not (old self).is_players_turn() or (old @game).refusal(move) is not none {
@@ -226,12 +177,6 @@ pub fn Bout.try_move(edit self, move: Move) {
   @chosen = planks.first_where(plank => plank.is_original()) else planks[0]
 }
 
-// What the rival would decide. Only claims use this.
-fn decision(game: Game, skill: Skill, stage: Stage, take rival_luck: Rng) -> Plan {
-  move = rival.choose(game, skill, stage, edit rival_luck)
-  Plan { move, rival_luck }
-}
-
 // Ends the contest on either dock's turn.
 pub fn Bout.give_up(edit self) {
   require not @is_over()
@@ -264,20 +209,4 @@ pub fn Bout.hear_next(edit self) {
   require @is_over()
 
   @hearing = @hearing.next()
-}
-
-// The final hearing of a match. `player` is the dock that they ran in the second leg.
-pub data Finale {
-  totals: Totals,
-  player: Dock,
-  pattern: Pattern,
-  hearing: Hearing = :speaking(:timber),
-}
-
-pub fn Bout.finale(self) -> Finale {
-  require @stage is :second_leg(_) and @game.is_over()
-  claim result.totals == @totals() and result.player == @player
-
-  totals = @totals() else panic("a second leg has totals")
-  Finale { totals, player: @player, pattern: @game.pattern }
 }

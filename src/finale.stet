@@ -1,13 +1,30 @@
-// The screen after a match's second leg, where each judge adds up their counts and votes.
+// A match's final hearing and its screen, where each judge adds up their counts and votes.
 import extra/tui { Frame }
-import ./bout { Finale }
+import ./bout { Bout }
+import ./hearing { Hearing }
 import ./judges { Judge, Tally }
 import ./picture
-import ./ship { Dock }
+import ./ship { Dock, Pattern }
 import ./totals { Totals }
 import ./verdict { Speech }
 import ./words
 import ./yard
+
+// `player` is the dock that the player ran in the second leg.
+pub data Finale {
+  totals: Totals,
+  player: Dock,
+  pattern: Pattern,
+  hearing: Hearing = :speaking(:timber),
+}
+
+pub fn Finale.new(second_leg: Bout) -> Finale {
+  require second_leg.stage is :second_leg(_) and second_leg.game.is_over()
+  claim result.totals == second_leg.totals() and result.player == second_leg.player
+
+  totals = second_leg.totals() else panic("a second leg has totals")
+  Finale { totals, player: second_leg.player, pattern: second_leg.game.pattern }
+}
 
 // One shipwright's two counts and their total, as each judge would put it.
 fn sum_text(totals: Totals, judge: Judge, shipwright: Dock) -> Text {

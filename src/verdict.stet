@@ -1,6 +1,7 @@
 // The screen once a contest is over, where each judge explains which vessel is the real one.
 import extra/tui { Frame, Run, Style }
-import ./bout { Bout, Hearing }
+import ./bout { Bout }
+import ./hearing { Hearing }
 import ./judges { Exhibit, Judge, Tally }
 import ./picture
 import ./ship { Dock }

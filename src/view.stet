@@ -2,8 +2,8 @@
 import extra/term_ui as ui
 import extra/tui { Frame, Key }
 import ./app { App }
-import ./bout { Bout, Finale }
-import ./finale
+import ./bout { Bout }
+import ./finale { Finale }
 import ./pages { Question, RulesPage }
 import ./verdict
 import ./yard
