@@ -2,6 +2,7 @@
 import random { Rng }
 import ./bout { Bout }
 import ./finale { Finale }
+import ./hearing { Sequel }
 import ./pages { Question, RulesPage }
 import ./rival { Skill }
 import ./ship { Dock }
@@ -43,31 +44,36 @@ pub fn App.interrupt_rival(edit self) {
 
 pub fn Scene.is_in_play(self) -> Bool { self is :contest(bout) and not bout.is_over() }
 
-// Whether this is part of a match whose result is still to come.
-pub fn Scene.is_mid_match(self) -> Bool {
+// Returns what follows this scene, or none until its result has been announced.
+fn Scene.sequel(self) -> Sequel? {
   match self {
-    :title => false
-    :contest(bout) if bout.has_given_up and bout.hearing is :announced => false
-    :contest(bout) => bout.stage is not :single
-    :final_hearing(finale) => finale.hearing is not :announced
+    :contest(bout) if bout.is_over() and bout.hearing is :announced => bout.sequel()
+    :final_hearing(finale) if finale.hearing is :announced => finale.sequel()
+    else => none
   }
 }
 
-// Returns what follows this scene, or none until its result has been announced.
+// Whether this is part of a match whose result is still to come.
+pub fn Scene.is_mid_match(self) -> Bool {
+  is_match = self is :final_hearing(_) or (self is :contest(bout) and bout.stage is not :single)
+  is_match and @sequel() != :title_screen
+}
+
+// Returns the scene that n leads to, if there is one yet.
 pub fn Scene.next(self) -> Scene? {
   // **Giving up a leg gives up the match.** Only the title screen follows its result.
   claim if self is :contest(bout) and bout.has_given_up {
     if bout.hearing is :announced { result is some(:title) } else { result is none }
   }
 
-  match self {
-    :contest(bout) if bout.has_given_up and bout.hearing is :announced => :title
-    :contest(bout) if bout.game.is_over() and bout.hearing is :announced => match bout.stage {
-      :single => :title
-      :first_leg => :contest(bout.second_leg())
-      :second_leg(_) => :final_hearing(Finale(bout))
-    }
-    :final_hearing(finale) if finale.hearing is :announced => :title
-    else => none
+  match try @sequel() {
+    :new_contest | :title_screen => :title
+    :second_leg => :contest(@leg().second_leg())
+    :final_hearing => :final_hearing(Finale(@leg()))
   }
+}
+
+fn Scene.leg(self) -> read Bout {
+  :contest(bout) = self else panic("only a leg leads to more of a match")
+  bout
 }

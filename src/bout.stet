@@ -2,7 +2,7 @@
 // just happened.
 import random { Rng }
 import ./game { Deed, Game, Move, Refusal }
-import ./hearing { Hearing }
+import ./hearing { Hearing, Sequel, sequel_of }
 import ./judges { Exhibit, Judge }
 import ./rival { Skill }
 import ./ship { Berth, Dock, Plank }
@@ -210,3 +210,5 @@ pub fn Bout.hear_next(edit self) {
 
   @hearing = @hearing.next()
 }
+
+pub fn Bout.sequel(self) -> Sequel { sequel_of(@stage, @has_given_up) }

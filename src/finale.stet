@@ -1,7 +1,7 @@
 // A match's final hearing and its screen, where each judge adds up their counts and votes.
 import extra/tui { Frame }
 import ./bout { Bout }
-import ./hearing { Hearing }
+import ./hearing { Hearing, Sequel }
 import ./judges { Judge, Tally }
 import ./picture
 import ./ship { Dock, Pattern }
@@ -25,6 +25,8 @@ pub fn Finale.new(second_leg: Bout) -> Finale {
   totals = second_leg.totals() else panic("a second leg has totals")
   Finale { totals, player: second_leg.player, pattern: second_leg.game.pattern }
 }
+
+pub fn Finale.sequel(self) -> Sequel { :title_screen }
 
 // One shipwright's two counts and their total, as each judge would put it.
 fn sum_text(totals: Totals, judge: Judge, shipwright: Dock) -> Text {
@@ -77,7 +79,7 @@ pub fn screen(finale: Finale) -> Frame {
     verdict.draw_result(
       edit frame,
       [result_text(finale.totals.votes(), finale.player)],
-      "title screen",
+      finale.sequel(),
     )
   } else {
     yard.draw_keys(edit frame, [("Enter", "go on"), ("q", "quit")])

@@ -1,7 +1,7 @@
 // The screen once a contest is over, where each judge explains which vessel is the real one.
 import extra/tui { Frame, Run, Style }
 import ./bout { Bout }
-import ./hearing { Hearing }
+import ./hearing { Hearing, Sequel }
 import ./judges { Exhibit, Judge, Tally }
 import ./picture
 import ./ship { Dock }
@@ -98,13 +98,6 @@ fn leg_forfeit_text(votes: Tally, player: Dock, round: Int) -> Text {
 
 fn old_name_text(winner: Dock) -> Text { "The old name goes to {words.ship_title(winner)}." }
 
-table what_follows(stage: Stage, has_given_up: Bool) -> Str {
-  :single        | _     => "new contest"
-  _              | true  => "title screen"
-  :first_leg     | false => "second leg"
-  :second_leg(_) | false => "final hearing"
-}
-
 // While a judge speaks, the planks that they don't count are grayed out.
 fn vessel(exhibit: Exhibit, dock: Dock, hearing: Hearing, winner: Dock?) -> Frame {
   hull = exhibit.hull(dock)
@@ -132,14 +125,13 @@ pub fn draw_speech(edit frame: Frame, judge: Judge, said: Speech) {
   }
 }
 
-// `next` says where n leads.
-pub fn draw_result(edit frame: Frame, lines: [Text], next: Str) {
+pub fn draw_result(edit frame: Frame, lines: [Text], sequel: Sequel) {
   top = yard.height - 1 - lines.size
   for index, line in lines {
     frame.put(1, top + index, " {line} ", picture.band(yard.accent.color, bold: true))
   }
 
-  yard.draw_keys(edit frame, [("n", next), ("q", "quit")])
+  yard.draw_keys(edit frame, [("n", words.sequel_name(sequel)), ("q", "quit")])
 }
 
 fn result_lines(bout: Bout) -> List<Text> {
@@ -177,7 +169,7 @@ pub fn screen(bout: Bout) -> Frame {
   }
 
   if bout.hearing is :announced {
-    draw_result(edit frame, result_lines(bout), what_follows(bout.stage, bout.has_given_up))
+    draw_result(edit frame, result_lines(bout), bout.sequel())
   } else {
     yard.draw_keys(edit frame, [("Enter", "go on"), ("q", "quit")])
   }

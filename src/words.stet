@@ -1,5 +1,6 @@
 // What the screen says about the docks, the moves and the judges.
 import ./game { Deed }
+import ./hearing { Sequel }
 import ./judges { Judge, Tally }
 import ./ship { Dock, Plank }
 import ./totals { Stage }
@@ -37,6 +38,13 @@ pub table leg_prefix(stage: Stage) -> Str {
   :single        => ""
   :first_leg     => "First leg · "
   :second_leg(_) => "Second leg · "
+}
+
+pub table sequel_name(sequel: Sequel) -> Str {
+  :new_contest   => "new contest"
+  :title_screen  => "title screen"
+  :second_leg    => "second leg"
+  :final_hearing => "final hearing"
 }
 
 // The higher number comes first.
