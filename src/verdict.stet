@@ -62,41 +62,38 @@ fn speech(exhibit: Exhibit, judge: Judge) -> Speech {
   }
 }
 
-fn result_text(votes: Tally, player: Dock, stage: Stage = :single) -> Text {
-  count = words.vote_count(votes)
-  winner = votes.leader() else {
-    what = if stage is :single { "It's" } else { "This leg is" }
-    return "{what} a draw, {count}. The harbor will argue about it for years."
+// How a contest ended. The judges go by their own tests even after the player gives up, so the
+// winner may then have fewer votes. `given_up_in` is the round.
+data Ending { winner: Dock?, votes: Tally, given_up_in: Int? = none }
+
+fn Ending.new(bout: Bout) -> Ending {
+  given_up_in = if bout.has_given_up { bout.game.round() } else { none }
+  Ending { winner: bout.winner(), votes: bout.game.exhibit().votes(), given_up_in }
+}
+
+// A leg's votes are always named as the leg's, so that they can't be taken for the match's.
+fn Ending.lines(self, player: Dock, stage: Stage) -> List<Text> {
+  (count, is_leg) = (words.vote_count(@votes), stage is not :single)
+  winner = @winner else {
+    what = if is_leg { "This leg is" } else { "It's" }
+    return ["{what} a draw, {count}. The harbor will argue about it for years."]
   }
 
   who = if winner == player { "You win" } else { "Your rival wins" }
-  what = if stage is :single { "" } else { " this leg" }
-  "{who}{what}, {count}. {old_name_text(winner)}"
-}
+  old_name = "The old name goes to {words.ship_title(winner)}."
+  round =
+    @given_up_in else return ["{who}{if is_leg { " this leg" } else { "" }}, {count}. {old_name}"]
 
-// The judges still go by their own tests, so their votes may not be for the winner.
-fn forfeit_text(votes: Tally, player: Dock, round: Int) -> Text {
-  count = words.vote_count(votes)
-  how = match votes.leader() {
-    some(leader) => if leader == player { "despite {count} for you" } else { count }
-    none => "despite a {count} tie"
+  (in_contest, in_leg) = match @votes.leader() {
+    none => ("despite a {count} tie", "tied, {count}")
+    some(leader) if leader == player => ("despite {count} for you", "{count} for you")
+    some(_) => (count, "{count} for your rival")
   }
 
-  "You gave up in round {round}. Your rival wins, {how}."
+  gave_up = "You gave up in round {round}"
+  if not is_leg { return ["{gave_up}. {who}, {in_contest}.", old_name] }
+  ["{gave_up}, with this leg's votes {in_leg}.", "{who} the match. {old_name}"]
 }
-
-// The votes go by one leg's counts, so they're kept apart from who wins the match.
-fn leg_forfeit_text(votes: Tally, player: Dock, round: Int) -> Text {
-  count = words.vote_count(votes)
-  how = match votes.leader() {
-    some(leader) => "{count} for {if leader == player { "you" } else { "your rival" }}"
-    none => "tied, {count}"
-  }
-
-  "You gave up in round {round}, with this leg's votes {how}."
-}
-
-fn old_name_text(winner: Dock) -> Text { "The old name goes to {words.ship_title(winner)}." }
 
 // While a judge speaks, the planks that they don't count are grayed out.
 fn vessel(exhibit: Exhibit, dock: Dock, hearing: Hearing, winner: Dock?) -> Frame {
@@ -134,24 +131,14 @@ pub fn draw_result(edit frame: Frame, lines: [Text], sequel: Sequel) {
   yard.draw_keys(edit frame, [("n", words.sequel_name(sequel)), ("q", "quit")])
 }
 
-fn result_lines(bout: Bout) -> List<Text> {
-  votes = bout.game.exhibit().votes()
-  if not bout.has_given_up { return [result_text(votes, bout.player, bout.stage)] }
-
-  winner = bout.winner() else panic("a contest that's given up has a winner")
-  (round, old_name) = (bout.game.round(), old_name_text(winner))
-  if bout.stage is :single { return [forfeit_text(votes, bout.player, round), old_name] }
-  [leg_forfeit_text(votes, bout.player, round), "Your rival wins the match. {old_name}"]
-}
-
 pub fn screen(bout: Bout) -> Frame {
-  (exhibit, winner) = (bout.game.exhibit(), bout.winner())
+  (exhibit, ending) = (bout.game.exhibit(), Ending(bout))
   var frame = Frame.new((yard.width, yard.height))
   yard.draw_title(edit frame, "{words.leg_prefix(bout.stage)}The hearing")
 
   closing = bout.rivals_closing_turn()
   for dock in Dock.all {
-    var drawn = vessel(exhibit, dock, bout.hearing, winner)
+    var drawn = vessel(exhibit, dock, bout.hearing, ending.winner)
     if closing is some(turn) and turn.dock == dock and turn.move is :lay(_, berth) {
       picture.mark_just_laid(edit drawn, berth)
     }
@@ -169,7 +156,7 @@ pub fn screen(bout: Bout) -> Frame {
   }
 
   if bout.hearing is :announced {
-    draw_result(edit frame, result_lines(bout), bout.sequel())
+    draw_result(edit frame, ending.lines(bout.player, bout.stage), bout.sequel())
   } else {
     yard.draw_keys(edit frame, [("Enter", "go on"), ("q", "quit")])
   }

@@ -30,16 +30,18 @@ test "the longest speeches fit their rows" {
   expect tui.wrap([Run { text: reason }], yard.width - 4).size < speech_rows
 }
 
+const level = Ending { winner: none, votes: Tally { repair: 1, rebuild: 1 } }
+
 test "the result is told from the player's side" {
-  votes = Tally { repair: 1, rebuild: 2 }
-  expect result_text(votes, :rebuild) == "You win, 2 to 1. The old name goes to the rebuilt ship."
-  expect result_text(votes, :repair).starts_with("Your rival wins, 2 to 1.")
-  expect result_text(Tally { repair: 1, rebuild: 1 }, :repair).starts_with("It's a draw, 1 to 1.")
+  won = Ending { winner: Dock.rebuild, votes: Tally { repair: 1, rebuild: 2 } }
+  expect won.lines(:rebuild, :single) == ["You win, 2 to 1. The old name goes to the rebuilt ship."]
+  expect won.lines(:repair, :single)[0].starts_with("Your rival wins, 2 to 1.")
+  expect level.lines(:repair, :single)[0].starts_with("It's a draw, 1 to 1.")
 }
 
 test "a leg's result can't be taken for the match's, and it fits" {
-  won = result_text(Tally { repair: 2, rebuild: 1 }, :rebuild, :first_leg)
-  drawn = result_text(Tally { repair: 1, rebuild: 1 }, :rebuild, :first_leg)
+  ending = Ending { winner: Dock.repair, votes: Tally { repair: 2, rebuild: 1 } }
+  (won, drawn) = (ending.lines(:rebuild, :first_leg)[0], level.lines(:rebuild, :first_leg)[0])
   expect won == "Your rival wins this leg, 2 to 1. The old name goes to the repaired ship."
   expect drawn.starts_with("This leg is a draw, 1 to 1.")
   expect max(won.size, drawn.size) <= yard.width - 4
@@ -49,7 +51,8 @@ test "after I give up, the result says whom the votes were for, and it fits" {
   (repair, rebuild, how) =
     each((1, 2, "2 to 1"), (3, 0, "despite 3 to 0 for you"), (1, 1, "despite a 1 to 1 tie"))
 
-  text = forfeit_text(Tally { repair, rebuild }, :repair, 14)
+  ending = Ending { winner: Dock.rebuild, votes: Tally { repair, rebuild }, given_up_in: 14 }
+  text = ending.lines(:repair, :single)[0]
   expect text == "You gave up in round 14. Your rival wins, {how}."
   expect text.size <= yard.width - 4
 }
@@ -58,7 +61,8 @@ test "after I give up a leg, the result says whom that leg's votes were for, and
   (repair, rebuild, how) =
     each((1, 2, "2 to 1 for your rival"), (3, 0, "3 to 0 for you"), (1, 1, "tied, 1 to 1"))
 
-  text = leg_forfeit_text(Tally { repair, rebuild }, :repair, 14)
+  ending = Ending { winner: Dock.rebuild, votes: Tally { repair, rebuild }, given_up_in: 14 }
+  text = ending.lines(:repair, :first_leg)[0]
   expect text == "You gave up in round 14, with this leg's votes {how}."
   expect text.size <= yard.width - 4
 }
