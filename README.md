@@ -118,8 +118,7 @@ other key goes back.
   skill and its own luck. It never reads the luck that decides the mill and the rot, and its
   thinking uses none of that up.
 - When the journeyman or the master has a match's last move, it wins if any legal move would, and
-  otherwise draws if any would. This is proved only for the wins and draws that it foresees. That
-  it foresees them all is only tested.
+  otherwise draws if any would.
 
 ## What's only tested
 The proofs stop at the state of a contest or a match, and say nothing of keys or screens. They take

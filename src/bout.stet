@@ -41,16 +41,9 @@ pub type Bout {
       and @game.mover() != @player
       and @game.allows(plan.move)
   }
-  // If that's a match's last move, it stays the best.
-  claim if @rivals_turn.plan() is some(plan)
-      and @skill is not :apprentice
-      and @stage is :second_leg(first) {
-        @game.turns_left(:repair) > 0 or every move: Move {
-          if @game.allows(move) {
-            rival.result_after(@game, move, first) <= rival.result_after(@game, plan.move, first)
-          }
-        }
-      }
+  claim if @rivals_turn.plan() is some(plan) {
+    rival.is_best_if_last(@game, @skill, @stage, plan.move)
+  }
   // A contest that's been played out can't be given up.
   claim not (@has_given_up and @game.is_over())
   // **Once I've given up, no plank moves,** and there's no taking it back.

@@ -48,3 +48,11 @@ pub proof fn each_ship_counts_for_its_builder(first: Bout, second: Bout, judge: 
   claim second.totals()?.total(judge, second.player.other())
     == first.count(judge, first.player.other()) + second.count(judge, second.player.other())
 }
+
+// **The rival foresees the match's real result** after any legal move, whatever the luck.
+pub proof fn each_result_is_foreseen(game: Game, move: Move, first: Scorecard, luck: Rng) {
+  require game.allows(move)
+  claim outcome(game, move, luck) is some(made)
+    and Stage.second_leg(first).totals(made.game.exhibit()) is some(totals)
+    and totals.result_for(game.mover()) == rival.result_after(game, move, first)
+}

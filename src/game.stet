@@ -84,6 +84,13 @@ pub fn Game.is_over(self) -> Bool {
   @turns_taken == 2 * rounds
 }
 
+// Whether the next move ends the contest.
+pub fn Game.is_last_turn(self) -> Bool {
+  claim result == (@turns_left(:repair) + @turns_left(:rebuild) == 1)
+
+  @turns_taken == 2 * rounds - 1
+}
+
 pub fn Game.mover(self) -> Dock {
   // The repair dock moves whenever the docks have had as many turns as each other.
   claim (result is :repair) == (@turns_left(:repair) == @turns_left(:rebuild))

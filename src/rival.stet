@@ -144,15 +144,27 @@ pub fn result_after(game: Game, move: Move, first: Scorecard) -> Int {
   Totals { first, second: Scorecard(game.exhibit_after(move)) }.result_for(game.mover())
 }
 
+// Whether this move is legal, and no other would end the match better for the mover.
+spec fn is_best_last_move(game: Game, move: Move, first: Scorecard) -> Bool {
+  game.allows(move) and every other: Move {
+    if game.allows(other) {
+      result_after(game, other, first) <= result_after(game, move, first)
+    }
+  }
+}
+
+// **The match's last move is the best there is,** for a journeyman or a master. This asks nothing
+// of an apprentice, or of any earlier move.
+pub spec fn is_best_if_last(game: Game, skill: Skill, stage: Stage, move: Move) -> Bool {
+  :second_leg(first) = stage else return true
+  skill is :apprentice or not game.is_last_turn() or is_best_last_move(game, move, first)
+}
+
 // Every legal move is tried, since the shortlist may not have the one that turns a judge.
 fn best_last_move(game: Game, first: Scorecard) -> Move {
   require not game.is_over()
   claim game.allows(result)
-  claim every move: Move {
-    if game.allows(move) {
-      result_after(game, move, first) <= result_after(game, result, first)
-    }
-  }
+  claim is_best_last_move(game, result, first)
 
   best = game.legal_moves().max_by(move => {
     ending = ending_worth(game.exhibit_after(move), game.mover(), :second_leg(first))
@@ -170,22 +182,10 @@ pub fn choose(game: Game, skill: Skill, stage: Stage, edit rng: Rng) -> Move {
   claim never panics
   claim terminates
   claim game.allows(result)
-
-  // With the last move of a match, no other would end it better.
-  claim if skill is not :apprentice
-      and stage is :second_leg(first)
-      and game.turns_left(:repair) == 0 {
-    every move: Move {
-      if game.allows(move) {
-        result_after(game, move, first) <= result_after(game, result, first)
-      }
-    }
-  }
+  claim is_best_if_last(game, skill, stage, result)
 
   if skill.trials == 0 { return first_thought(game, edit rng) }
-  if stage is :second_leg(first) and game.turns_left(:repair) == 0 {
-    return best_last_move(game, first)
-  }
+  if stage is :second_leg(first) and game.is_last_turn() { return best_last_move(game, first) }
 
   // Each move meets the same luck, so that few trials are enough to compare them.
   seed = rng.next()

@@ -69,16 +69,10 @@ pub fn Bout.take_rivals_turn(edit self) {
     @aimed_move() == (old self).aimed_move()
   }
 
-  // **The match's last move is the best there is,** for a journeyman or a master. `play` proves
-  // that `result_after` foresees the right ships.
-  claim if @skill is not :apprentice and @stage is :second_leg(first) and @game.is_over() {
-    every move: Move {
-      if (old @game).allows(move) {
-        @totals() is some(totals)
-          and totals.result_for(@player.other()) >= rival.result_after(old @game, move, first)
-      }
-    }
-  }
+  // This goes by the results that the rival foresees. `each_result_is_foreseen` proves that they're
+  // the ones that its moves would really have.
+  claim @history.last() is some(turn)
+    and rival.is_best_if_last(old @game, @skill, @stage, turn.move)
 
   @let_rival_think()
   Plan { move, rival_luck } = @rivals_turn.plan() else panic("the rival has thought")
