@@ -3,12 +3,12 @@ import extra/tui { Frame }
 import ./bout { Bout }
 import ./hearing { Hearing, Sequel }
 import ./judges { Judge, Tally }
+import ./layout
 import ./picture
 import ./ship { Dock, Pattern }
 import ./totals { Totals }
 import ./verdict { Speech }
 import ./words
-import ./yard
 
 // `player` is the dock that the player ran in the second leg.
 pub data Finale {
@@ -64,11 +64,10 @@ fn result_text(votes: Tally, player: Dock) -> Text {
 }
 
 pub fn screen(finale: Finale) -> Frame {
-  var frame = Frame.new((yard.width, yard.height))
-  yard.draw_title(edit frame, "The final hearing")
+  var frame = layout.new_screen("The final hearing")
   frame.put_frame(21, 1, picture.ship_picture(ship.original_hull(finale.pattern), finale.pattern))
   (first, second) = (words.ship_title(finale.player.other()), words.ship_title(finale.player))
-  frame.put(6, 10, "You built {first} in leg 1, and {second} in leg 2.", yard.muted)
+  frame.put(6, 10, "You built {first} in leg 1, and {second} in leg 2.", layout.muted)
 
   for judge in Judge.all {
     verdict.draw_speech(edit frame, judge, speech(finale.totals, judge, finale.player))
@@ -82,7 +81,7 @@ pub fn screen(finale: Finale) -> Frame {
       finale.sequel(),
     )
   } else {
-    yard.draw_keys(edit frame, [("Enter", "go on"), ("q", "quit")])
+    layout.draw_keys(edit frame, [("Enter", "go on"), ("q", "quit")])
   }
 
   frame

@@ -1,11 +1,11 @@
 // The title screen, the rules, and the questions that come before quitting or giving up.
 import extra/tui { Frame, Run, Style }
 import ./game
+import ./layout
 import ./picture
 import ./rival { Skill }
 import ./rot
 import ./ship { Pattern }
-import ./yard
 
 const story = """
   An old ship is being repaired in one dock. In the next, someone is putting her
@@ -32,31 +32,39 @@ const title_pattern: Pattern = [
 ]
 
 fn append_choice(edit frame: Frame, name: Str, is_chosen: Bool) {
-  if is_chosen { frame.append("[{name}]", yard.bold) } else { frame.append(" {name} ", yard.muted) }
+  if is_chosen {
+    frame.append("[{name}]", layout.bold)
+  } else {
+    frame.append(" {name} ", layout.muted)
+  }
 }
 
 pub fn title(chosen: Skill, is_match: Bool) -> Frame {
-  var frame = Frame.new((yard.width, yard.height))
-  yard.draw_title(edit frame, "")
+  var frame = layout.new_screen("")
   frame.put_frame(21, 2, picture.ship_picture(ship.original_hull(title_pattern), title_pattern))
   for index, line in story.lines() { frame.put(1, 12 + index, line, Style {}) }
 
-  frame.put(3, 16, "1    ", yard.accent)
+  frame.put(3, 16, "1    ", layout.accent)
   frame.append("Run the repair dock. You choose which planks to give up.", Style {})
-  frame.put(3, 17, "2    ", yard.accent)
+  frame.put(3, 17, "2    ", layout.accent)
   frame.append("Run the rebuilding dock. You make a ship from the leavings.", Style {})
-  frame.put(3, 19, "Tab  ", yard.accent)
+  frame.put(3, 19, "Tab  ", layout.accent)
   frame.append("Your rival: ", Style {})
   for skill in Skill.all { append_choice(edit frame, skill.name, skill == chosen) }
-  frame.put(3, 20, "m    ", yard.accent)
+  frame.put(3, 20, "m    ", layout.accent)
   frame.append("Play a:     ", Style {})
   append_choice(edit frame, "single contest", not is_match)
   append_choice(edit frame, "match", is_match)
   if is_match {
-    frame.put(8, 21, "1 or 2 picks your first dock. You swap docks for the second leg.", yard.muted)
+    frame.put(
+      8,
+      21,
+      "1 or 2 picks your first dock. You swap docks for the second leg.",
+      layout.muted,
+    )
   }
 
-  yard.draw_keys(edit frame, [("?", "rules"), ("q", "quit")])
+  layout.draw_keys(edit frame, [("?", "rules"), ("q", "quit")])
   frame
 }
 
@@ -125,14 +133,13 @@ fn RulesPage.lines(self) -> List<(Text, Text)> {
 }
 
 pub fn rules(page: RulesPage) -> Frame {
-  var frame = Frame.new((yard.width, yard.height))
-  yard.draw_title(edit frame, page.heading)
+  var frame = layout.new_screen(page.heading)
   for index, (heading, text) in page.lines() {
-    frame.put(1, 2 + index, heading, yard.bold)
+    frame.put(1, 2 + index, heading, layout.bold)
     frame.put(15, 2 + index, text, Style {})
   }
 
-  yard.draw_keys(edit frame, [("Tab", page.other_page), ("Enter", "back"), ("q", "quit")])
+  layout.draw_keys(edit frame, [("Tab", page.other_page), ("Enter", "back"), ("q", "quit")])
   frame
 }
 
@@ -150,9 +157,8 @@ table wording(question: Question, is_match: Bool) -> Str {
 fn Question.answers(self) -> Text { "y {@yes}. Any other key goes back." }
 
 pub fn asking(question: Question, is_match: Bool) -> Frame {
-  var frame = Frame.new((yard.width, yard.height))
-  yard.draw_title(edit frame, "")
-  frame.put(23, 10, wording(question, is_match), yard.bold)
+  var frame = layout.new_screen("")
+  frame.put(23, 10, wording(question, is_match), layout.bold)
   frame.put(23, 12, question.answers(), Style {})
   frame
 }
@@ -166,7 +172,7 @@ pub fn asking_to_quit(columns: Size, rows: Size) -> Frame {
 }
 
 test "the pages fit on the screen" {
-  expect story.lines().all(line => line.size < yard.width)
+  expect story.lines().all(line => line.size < layout.width)
   page = each(RulesPage.all)
   expect page.lines().all(((_, text)) => rules(page).text().contains(text))
 }

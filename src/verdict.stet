@@ -3,6 +3,7 @@ import extra/tui { Frame, Run, Style }
 import ./bout { Bout }
 import ./hearing { Hearing, Sequel }
 import ./judges { Exhibit, Judge, Tally }
+import ./layout
 import ./picture
 import ./ship { Dock }
 import ./totals { Stage }
@@ -115,26 +116,25 @@ fn vessel(exhibit: Exhibit, dock: Dock, hearing: Hearing, winner: Dock?) -> Fram
 
 pub fn draw_speech(edit frame: Frame, judge: Judge, said: Speech) {
   row = speeches_row + speech_rows * Int(judge)
-  frame.put(1, row, "{words.judge_name(judge)}: ", yard.accent)
-  frame.append(said.finding, yard.bold)
-  for index, line in tui.wrap([Run { text: said.reason }], yard.width - 4) {
+  frame.put(1, row, "{words.judge_name(judge)}: ", layout.accent)
+  frame.append(said.finding, layout.bold)
+  for index, line in tui.wrap([Run { text: said.reason }], layout.width - 4) {
     frame.put_row(3, row + 1 + index, line)
   }
 }
 
 pub fn draw_result(edit frame: Frame, lines: [Text], sequel: Sequel) {
-  top = yard.height - 1 - lines.size
+  top = layout.height - 1 - lines.size
   for index, line in lines {
-    frame.put(1, top + index, " {line} ", picture.band(yard.accent.color, bold: true))
+    frame.put(1, top + index, " {line} ", picture.band(layout.accent.color, bold: true))
   }
 
-  yard.draw_keys(edit frame, [("n", words.sequel_name(sequel)), ("q", "quit")])
+  layout.draw_keys(edit frame, [("n", words.sequel_name(sequel)), ("q", "quit")])
 }
 
 pub fn screen(bout: Bout) -> Frame {
   (exhibit, ending) = (bout.game.exhibit(), Ending(bout))
-  var frame = Frame.new((yard.width, yard.height))
-  yard.draw_title(edit frame, "{words.leg_prefix(bout.stage)}The hearing")
+  var frame = layout.new_screen("{words.leg_prefix(bout.stage)}The hearing")
 
   closing = bout.rivals_closing_turn()
   for dock in Dock.all {
@@ -158,7 +158,7 @@ pub fn screen(bout: Bout) -> Frame {
   if bout.hearing is :announced {
     draw_result(edit frame, ending.lines(bout.player, bout.stage), bout.sequel())
   } else {
-    yard.draw_keys(edit frame, [("Enter", "go on"), ("q", "quit")])
+    layout.draw_keys(edit frame, [("Enter", "go on"), ("q", "quit")])
   }
 
   frame

@@ -27,7 +27,7 @@ test "the longest speeches fit their rows" {
   whole = "ABCDE/FGHIJ/KLMNO"
   exhibit = exhibit_of(whole, each(whole, "ABCDE/FGHIJ/KLMN."))
   reason = speech(exhibit, each(Judge.all)).reason
-  expect tui.wrap([Run { text: reason }], yard.width - 4).size < speech_rows
+  expect tui.wrap([Run { text: reason }], layout.width - 4).size < speech_rows
 }
 
 const level = Ending { winner: none, votes: Tally { repair: 1, rebuild: 1 } }
@@ -44,7 +44,7 @@ test "a leg's result can't be taken for the match's, and it fits" {
   (won, drawn) = (ending.lines(:rebuild, :first_leg)[0], level.lines(:rebuild, :first_leg)[0])
   expect won == "Your rival wins this leg, 2 to 1. The old name goes to the repaired ship."
   expect drawn.starts_with("This leg is a draw, 1 to 1.")
-  expect max(won.size, drawn.size) <= yard.width - 4
+  expect max(won.size, drawn.size) <= layout.width - 4
 }
 
 test "after I give up, the result says whom the votes were for, and it fits" {
@@ -54,7 +54,7 @@ test "after I give up, the result says whom the votes were for, and it fits" {
   ending = Ending { winner: Dock.rebuild, votes: Tally { repair, rebuild }, given_up_in: 14 }
   text = ending.lines(:repair, :single)[0]
   expect text == "You gave up in round 14. Your rival wins, {how}."
-  expect text.size <= yard.width - 4
+  expect text.size <= layout.width - 4
 }
 
 test "after I give up a leg, the result says whom that leg's votes were for, and it fits" {
@@ -64,7 +64,7 @@ test "after I give up a leg, the result says whom that leg's votes were for, and
   ending = Ending { winner: Dock.rebuild, votes: Tally { repair, rebuild }, given_up_in: 14 }
   text = ending.lines(:repair, :first_leg)[0]
   expect text == "You gave up in round 14, with this leg's votes {how}."
-  expect text.size <= yard.width - 4
+  expect text.size <= layout.width - 4
 }
 
 test "a judge's uncounted planks are grayed out, and the winner gets a pennant" {

@@ -4,6 +4,7 @@ import extra/tui { Frame, Key }
 import ./app { App }
 import ./bout { Bout }
 import ./finale { Finale }
+import ./layout
 import ./pages { Question, RulesPage }
 import ./verdict
 import ./yard
@@ -29,7 +30,7 @@ const directions = [
 pub fn show(edit app: App) {
   drop_line_feed_after_return(edit app)
   ui.with_size((columns, rows) => {
-    is_small = columns < yard.width or rows < yard.height
+    is_small = columns < layout.width or rows < layout.height
     if is_small or app.question is not none or app.rules_page is not none { app.interrupt_rival() }
 
     if is_small {
@@ -59,7 +60,7 @@ fn show_small_window(edit app: App, columns: Size, rows: Size) {
     show_centered(pages.asking_to_quit(columns, rows))
     take_answer(edit app, :quit)
   } else {
-    ui.text("Make the window at least {yard.width} by {yard.height}, or press q to quit.")
+    ui.text("Make the window at least {layout.width} by {layout.height}, or press q to quit.")
   }
 }
 

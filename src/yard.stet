@@ -3,17 +3,11 @@ import extra/tui { Frame, Run, Style }
 import ./bout { Bout, Turn }
 import ./game
 import ./judges { Exhibit, Judge, Tally }
+import ./layout { accent, bold, muted, width }
 import ./picture
 import ./ship { Dock }
 import ./totals { Totals }
 import ./words
-
-pub const width = 80
-pub const height = 24
-
-pub const bold = Style { bold: true }
-pub const muted = Style { dim: true }
-pub const accent = Style { color: :yellow, bold: true }
 
 // The first row of each part of the screen.
 const docks_row = 1
@@ -24,20 +18,6 @@ const news_row = 19
 
 fn left_of(dock: Dock) -> Size {
   if dock is :repair { 1 } else { 42 }
-}
-
-pub fn draw_title(edit frame: Frame, status: Str) {
-  frame.put(1, 0, "WHICH IS THE REAL SHIP", accent)
-  frame.put(width - 1 - status.char_count(), 0, status, bold)
-}
-
-// Shows a row of keys, each with what it does.
-pub fn draw_keys(edit frame: Frame, keys: [(Str, Str)]) {
-  frame.put(1, height - 1, "", muted)
-  for (key, action) in keys {
-    frame.append(key, bold)
-    frame.append(" {action}  ", muted)
-  }
 }
 
 pub fn draw_dock(edit frame: Frame, dock: Dock, player: Dock, vessel: Frame) {
@@ -178,8 +158,8 @@ fn prompt(bout: Bout) -> Run {
 pub fn screen(bout: Bout) -> Frame {
   require not bout.is_over()
 
-  var frame = Frame.new((width, height))
-  draw_title(edit frame, "{words.leg_prefix(bout.stage)}Round {bout.game.round()} of {game.rounds}")
+  var frame =
+    layout.new_screen("{words.leg_prefix(bout.stage)}Round {bout.game.round()} of {game.rounds}")
   draw_docks(edit frame, bout)
   for dock in Dock.all {
     draw_planks(edit frame, left_of(dock), racks_row, "Rack", bout, :rack(dock))
@@ -190,7 +170,7 @@ pub fn screen(bout: Bout) -> Frame {
   draw_scores(edit frame, bout)
   draw_history(edit frame, bout)
   frame.put_row(1, news_row + 2, [prompt(bout)])
-  draw_keys(edit frame, [
+  layout.draw_keys(edit frame, [
     ("Arrows", "berth"),
     ("Tab", "plank"),
     ("Enter", "lay it"),
