@@ -91,16 +91,10 @@ pub fn Bout.is_players_turn(self) -> Bool { not @is_over() and @game.mover() == 
 
 pub fn Bout.is_rivals_turn(self) -> Bool { not @is_over() and @game.mover() != @player }
 
-// Returns where the rival has just laid a plank, or none if it salvaged or the player has moved.
-pub fn Bout.rivals_berth(self) -> Berth? {
+// Returns the rival's latest turn, or none if the player has moved or given up since.
+pub fn Bout.rivals_last_turn(self) -> Turn? {
   turn = try @history.last()
-  if turn.dock != @player and turn.move is :lay(_, berth) { berth } else { none }
-}
-
-// Returns the rival's move if that's what ended the contest.
-pub fn Bout.rivals_closing_turn(self) -> Turn? {
-  turn = try @history.last()
-  if @game.is_over() and turn.dock != @player { turn } else { none }
+  if turn.dock != @player and not @has_given_up { turn } else { none }
 }
 
 // Steps through the planks in reach, and goes around at either end.

@@ -1,6 +1,7 @@
 // The screen once a contest is over, where each judge explains which vessel is the real one.
 import extra/tui { Frame, Run, Style }
 import ./bout { Bout }
+import ./docks
 import ./hearing { Hearing, Sequel }
 import ./judges { Exhibit, Judge, Tally }
 import ./layout
@@ -8,7 +9,6 @@ import ./picture
 import ./ship { Dock }
 import ./totals { Stage }
 import ./words
-import ./yard
 
 const last_move_row = 11
 const speeches_row = 12
@@ -136,18 +136,12 @@ pub fn screen(bout: Bout) -> Frame {
   (exhibit, ending) = (bout.game.exhibit(), Ending(bout))
   var frame = layout.new_screen("{words.leg_prefix(bout.stage)}The hearing")
 
-  closing = bout.rivals_closing_turn()
   for dock in Dock.all {
-    var drawn = vessel(exhibit, dock, bout.hearing, ending.winner)
-    if closing is some(turn) and turn.dock == dock and turn.move is :lay(_, berth) {
-      picture.mark_just_laid(edit drawn, berth)
-    }
-
-    yard.draw_dock(edit frame, dock, bout.player, drawn)
+    docks.draw(edit frame, bout, dock, vessel(exhibit, dock, bout.hearing, ending.winner))
   }
 
-  if closing is some(turn) {
-    frame.put_row(1, last_move_row, [yard.news(turn, bout.player)])
+  if bout.rivals_last_turn() is some(turn) {
+    frame.put_row(1, last_move_row, [docks.news(turn, bout.player)])
   }
 
   for judge in Judge.all {

@@ -1,6 +1,7 @@
 // The screen while a contest is on: both docks, the loose planks, and how the judges stand.
 import extra/tui { Frame, Run, Style }
-import ./bout { Bout, Turn }
+import ./bout { Bout }
+import ./docks { left_of }
 import ./game
 import ./judges { Exhibit, Judge, Tally }
 import ./layout { accent, bold, muted, width }
@@ -9,22 +10,11 @@ import ./ship { Dock }
 import ./totals { Totals }
 import ./words
 
-// The first row of each part of the screen.
-const docks_row = 1
+// The first row of each part of the screen below the docks.
 const racks_row = 11
 const stock_row = 12
 const judges_row = 14
 const news_row = 19
-
-fn left_of(dock: Dock) -> Size {
-  if dock is :repair { 1 } else { 42 }
-}
-
-pub fn draw_dock(edit frame: Frame, dock: Dock, player: Dock, vessel: Frame) {
-  frame.put(left_of(dock), docks_row, words.dock_title(dock), bold)
-  if dock == player { frame.append(" (you)", accent) } else { frame.append(" (rival)", muted) }
-  frame.put_frame(left_of(dock), docks_row + 1, vessel)
-}
 
 fn draw_docks(edit frame: Frame, bout: Bout) {
   for dock in Dock.all {
@@ -33,18 +23,13 @@ fn draw_docks(edit frame: Frame, bout: Bout) {
       for berth in bout.game.rot.rotten { picture.mark_rot(edit vessel, berth) }
     }
 
-    if dock == bout.player {
-      picture.mark_cursor(edit vessel, bout.cursor)
-    } else if bout.rivals_berth() is some(berth) {
-      picture.mark_just_laid(edit vessel, berth)
-    }
-
-    draw_dock(edit frame, dock, bout.player, vessel)
+    if dock == bout.player { picture.mark_cursor(edit vessel, bout.cursor) }
+    docks.draw(edit frame, bout, dock, vessel)
   }
 
-  frame.put(left_of(:repair), docks_row + 1, "{bout.game.rot.owed} to replace", Style {})
+  frame.put(left_of(:repair), docks.top_row + 1, "{bout.game.rot.owed} to replace", Style {})
   spare = bout.game.spare_turns().with_noun("spare turn", "spare turns")
-  frame.put(left_of(:repair) + 24, docks_row + 1, spare, Style {})
+  frame.put(left_of(:repair) + 24, docks.top_row + 1, spare, Style {})
 }
 
 fn draw_planks(
@@ -127,17 +112,9 @@ fn draw_scores(edit frame: Frame, bout: Bout) {
   }
 }
 
-pub fn news(turn: Turn, player: Dock) -> Run {
-  deed = words.deed_text(turn.deed, is_done: true)
-  if turn.dock == player { return Run { text: "You {deed}.", style: muted } }
-
-  place = if turn.move is :lay(_, berth) { " at berth {ship.berth_name(berth)}" } else { "" }
-  Run { text: "Your rival {deed}{place}." }
-}
-
 fn draw_history(edit frame: Frame, bout: Bout) {
   for index, turn in bout.history.last_items(2) {
-    frame.put_row(1, news_row + index, [news(turn, bout.player)])
+    frame.put_row(1, news_row + index, [docks.news(turn, bout.player)])
   }
 }
 

@@ -152,11 +152,6 @@ test "just the plank that the rival has just laid is marked" (
   })
 }
 
-test "the rival's longest line fits" {
-  deed = game.Deed.fitted(Plank { id: 0, paint: :green }, Plank { id: 1, paint: :white })
-  expect news(Turn { dock: :repair, move: :lay(0, 1), deed }, :rebuild).text.size < width
-}
-
 test "the round, the repairs left and the last moves are shown" (
   seed: u64,
   player: Dock,
