@@ -6,8 +6,8 @@ import ./judges { Judge, Tally }
 import ./layout
 import ./picture
 import ./ship { Dock, Pattern }
+import ./speeches { Speech, creed }
 import ./totals { Totals }
-import ./verdict { Speech }
 import ./words
 
 // `player` is the dock that the player ran in the second leg.
@@ -54,7 +54,7 @@ fn speech(totals: Totals, judge: Judge, player: Dock) -> Speech {
     some(winner) => if winner == player { "I vote for you." } else { "I vote for your rival." }
   }
 
-  Speech { finding, reason: "{verdict.creed(judge)} {reason(totals, judge, player)}" }
+  Speech { finding, reason: "{creed(judge)} {reason(totals, judge, player)}" }
 }
 
 fn result_text(votes: Tally, player: Dock) -> Text {
@@ -69,20 +69,10 @@ pub fn screen(finale: Finale) -> Frame {
   (first, second) = (words.ship_title(finale.player.other()), words.ship_title(finale.player))
   frame.put(6, 10, "You built {first} in leg 1, and {second} in leg 2.", layout.muted)
 
-  for judge in Judge.all {
-    verdict.draw_speech(edit frame, judge, speech(finale.totals, judge, finale.player))
-    if finale.hearing == :speaking(judge) { break }
-  }
-
-  if finale.hearing is :announced {
-    verdict.draw_result(
-      edit frame,
-      [result_text(finale.totals.votes(), finale.player)],
-      finale.sequel(),
-    )
-  } else {
-    layout.draw_keys(edit frame, [("Enter", "go on"), ("q", "quit")])
-  }
+  lines: List<Text> = [result_text(finale.totals.votes(), finale.player)]
+  speeches.draw(edit frame, finale.hearing, lines, finale.sequel(), judge => {
+    speech(finale.totals, judge, finale.player)
+  })
 
   frame
 }

@@ -1,24 +1,17 @@
 // The screen once a contest is over, where each judge explains which vessel is the real one.
-import extra/tui { Frame, Run, Style }
+import extra/tui { Frame }
 import ./bout { Bout }
 import ./docks
-import ./hearing { Hearing, Sequel }
+import ./hearing { Hearing }
 import ./judges { Exhibit, Judge, Tally }
 import ./layout
 import ./picture
 import ./ship { Dock }
+import ./speeches { Speech, creed }
 import ./totals { Stage }
 import ./words
 
 const last_move_row = 11
-const speeches_row = 12
-const speech_rows = 3
-
-pub table creed(judge: Judge) -> Str {
-  :timber  => "A ship is her timber, however it's stacked."
-  :section => "A ship is what has held together."
-  :pattern => "Wood comes and goes. A ship is her design."
-}
 
 fn planks(count: Size) -> Text { count.with_noun("plank", "planks") }
 
@@ -48,8 +41,6 @@ fn reason_to_abstain(judge: Judge, score: Size) -> Text {
     :pattern => "Each has the original paint on {planks(score)}, so they're equally like her."
   }
 }
-
-pub data Speech { finding: Text, reason: Text }
 
 fn speech(exhibit: Exhibit, judge: Judge) -> Speech {
   winner = exhibit.vote(judge) else {
@@ -114,24 +105,6 @@ fn vessel(exhibit: Exhibit, dock: Dock, hearing: Hearing, winner: Dock?) -> Fram
   frame
 }
 
-pub fn draw_speech(edit frame: Frame, judge: Judge, said: Speech) {
-  row = speeches_row + speech_rows * Int(judge)
-  frame.put(1, row, "{words.judge_name(judge)}: ", layout.accent)
-  frame.append(said.finding, layout.bold)
-  for index, line in tui.wrap([Run { text: said.reason }], layout.width - 4) {
-    frame.put_row(3, row + 1 + index, line)
-  }
-}
-
-pub fn draw_result(edit frame: Frame, lines: [Text], sequel: Sequel) {
-  top = layout.height - 1 - lines.size
-  for index, line in lines {
-    frame.put(1, top + index, " {line} ", picture.band(layout.accent.color, bold: true))
-  }
-
-  layout.draw_keys(edit frame, [("n", words.sequel_name(sequel)), ("q", "quit")])
-}
-
 pub fn screen(bout: Bout) -> Frame {
   (exhibit, ending) = (bout.game.exhibit(), Ending(bout))
   var frame = layout.new_screen("{words.leg_prefix(bout.stage)}The hearing")
@@ -144,16 +117,7 @@ pub fn screen(bout: Bout) -> Frame {
     frame.put_row(1, last_move_row, [docks.news(turn, bout.player)])
   }
 
-  for judge in Judge.all {
-    draw_speech(edit frame, judge, speech(exhibit, judge))
-    if bout.hearing == :speaking(judge) { break }
-  }
-
-  if bout.hearing is :announced {
-    draw_result(edit frame, ending.lines(bout.player, bout.stage), bout.sequel())
-  } else {
-    layout.draw_keys(edit frame, [("Enter", "go on"), ("q", "quit")])
-  }
-
+  lines = ending.lines(bout.player, bout.stage)
+  speeches.draw(edit frame, bout.hearing, lines, bout.sequel(), judge => speech(exhibit, judge))
   frame
 }

@@ -27,7 +27,7 @@ test "the longest speeches fit their rows" {
   whole = "ABCDE/FGHIJ/KLMNO"
   exhibit = exhibit_of(whole, each(whole, "ABCDE/FGHIJ/KLMN."))
   reason = speech(exhibit, each(Judge.all)).reason
-  expect tui.wrap([Run { text: reason }], layout.width - 4).size < speech_rows
+  expect tui.wrap([tui.Run { text: reason }], layout.width - 4).size < speeches.rows_each
 }
 
 const level = Ending { winner: none, votes: Tally { repair: 1, rebuild: 1 } }
@@ -158,7 +158,9 @@ test "the hearing shows each ship in its dock, and each judge deciding by their 
       for earlier in Speaker.all[..now + 1] { expect_speech(shown, bout, earlier) }
 
       // The later speeches and the result aren't given away.
-      expect shown.lines[speeches_row + speech_rows * (now + 1)..23].all(line => line.is_blank())
+      expect shown.lines[speeches.top_row + speeches.rows_each * (now + 1)..23].all(
+        line => line.is_blank()
+      )
       expect not shown.lines[2].contains("THE REAL SHIP")
 
       (repair, rebuild) = counts_of(bout, speaker.judge())
