@@ -41,6 +41,7 @@ pub type Bout {
       and @game.mover() != @player
       and @game.allows(plan.move)
   }
+  // If that's a match's last move, it stays the best.
   claim if @rivals_turn.plan() is some(plan) {
     rival.is_best_if_last(@game, @skill, @stage, plan.move)
   }

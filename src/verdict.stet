@@ -73,8 +73,10 @@ fn Ending.lines(self, player: Dock, stage: Stage) -> List<Text> {
 
   who = if winner == player { "You win" } else { "Your rival wins" }
   old_name = "The old name goes to {words.ship_title(winner)}."
-  round =
-    @given_up_in else return ["{who}{if is_leg { " this leg" } else { "" }}, {count}. {old_name}"]
+  round = @given_up_in else {
+    what = if is_leg { " this leg" } else { "" }
+    return ["{who}{what}, {count}. {old_name}"]
+  }
 
   (in_contest, in_leg) = match @votes.leader() {
     none => ("despite a {count} tie", "tied, {count}")
@@ -106,18 +108,19 @@ fn vessel(exhibit: Exhibit, dock: Dock, hearing: Hearing, winner: Dock?) -> Fram
 }
 
 pub fn screen(bout: Bout) -> Frame {
-  (exhibit, ending) = (bout.game.exhibit(), Ending(bout))
+  exhibit = bout.game.exhibit()
+  ending = if bout.hearing is :announced { Ending(bout) } else { none }
   var frame = layout.new_screen("{words.leg_prefix(bout.stage)}The hearing")
 
   for dock in Dock.all {
-    docks.draw(edit frame, bout, dock, vessel(exhibit, dock, bout.hearing, ending.winner))
+    docks.draw(edit frame, bout, dock, vessel(exhibit, dock, bout.hearing, ending?.winner))
   }
 
   if bout.rivals_last_turn() is some(turn) {
     frame.put_row(1, last_move_row, [docks.news(turn, bout.player)])
   }
 
-  lines = ending.lines(bout.player, bout.stage)
+  lines = ending?.lines(bout.player, bout.stage) else []
   speeches.draw(edit frame, bout.hearing, lines, bout.sequel(), judge => speech(exhibit, judge))
   frame
 }

@@ -31,6 +31,8 @@ pub fn show(edit app: App) {
   drop_line_feed_after_return(edit app)
   ui.with_size((columns, rows) => {
     is_small = columns < layout.width or rows < layout.height
+
+    // A change of size has no handler, so this is done on every pass. Repeating it changes nothing.
     if is_small or app.question is not none or app.rules_page is not none { app.interrupt_rival() }
 
     if is_small {
