@@ -27,7 +27,6 @@ These hold in a single contest and in both legs of a match.
 - The mill saws a plank of a random paint whenever one is taken, and both docks share it.
 
 **The rival's turn**
-- The repair dock moves first in each round.
 - The rival pauses for 0.6 seconds before it moves. The contest waits while the rules or a question
   are open, or the window is too small, and then that pause starts again.
 - The rival's move waits until the keys that I've already pressed have been dealt with. A held key

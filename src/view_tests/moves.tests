@@ -1,6 +1,12 @@
 // Choosing and making my own moves.
 import random
+import ../reader { Screen }
 import ./player { Player, player_at }
+
+// The last two moves, and the prompt below them.
+fn Player.news(edit self) -> List<Text> {
+  Screen(@frame()).lines[19..22].map(line => "{line.trim()}")
+}
 
 test "the first screen shows the old ship, its rot, and what Enter would do" {
   var player = player_at(:repair)
@@ -9,6 +15,29 @@ test "the first screen shows the old ship, its rot, and what Enter would do" {
   expect screen.contains("Round 1 of 14") and screen.contains("11 to replace")
   expect screen.count("!") == 6 and screen.count("*15 → 14") == 3
   expect screen.contains("Enter to replace original white L with new green 1.")
+}
+
+test "the example in README.md runs as shown" {
+  var player = Player(seed: 5)
+  opening = player.press("1")
+  expect ["!G!", "!J!", "!M!"].all(rotten => opening.contains(rotten))
+  expect player.news() == ["", "", "Enter to replace original white J with new white 1."]
+
+  _ = player.press("\r")
+  expect player.wait().contains("Heap %J")
+  expect player.news() == [
+    "You replaced original white J with new white 1.",
+    "Your rival fitted new gold 3 at berth j.",
+    "Enter to replace new white 1 with new blue 2.",
+  ]
+
+  _ = player.press("s")
+  expect player.wait().contains("2 spare turns")
+  expect player.news() == [
+    "You salvaged original white J from the heap.",
+    "Your rival fitted new green 4 at berth i.",
+    "Enter to fit original white J in place of new white 1.",
+  ]
 }
 
 test "Tab picks the plank, and arrows or h, j, k and l pick the berth" {
